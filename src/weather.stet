@@ -1,0 +1,33 @@
+// Everything that's left to chance. It comes from the season's seed and the week alone, and is the
+// same over every plot.
+import random
+import ./garden { Spot }
+
+// The wind drops weed seed on one bed in `weed_odds`.
+pub table Weather | weed_odds: Int {
+  fair            | 8
+  hot             | 16
+  wet             | 3
+}
+
+pub data Sky { weather: Weather, windblown: List<Spot> = [] }
+
+pub fn sky_of(seed: Int, week: Int) -> Sky {
+  var chance = random.stream(seed, week)
+
+  // The first week is for sowing, so it's always fair.
+  weather: Weather = match chance.below(4) {
+    0 if week > 1 => :hot
+    1 if week > 1 => :wet
+    else => :fair
+  }
+
+  var windblown = List<Spot>()
+  for spot in Spot.all {
+    if chance.below(weather.weed_odds) == 0 { windblown.push(spot) }
+  }
+
+  Sky { weather, windblown }
+}
+
+test "a season opens in fair weather" (seed: Int) { expect sky_of(seed, 1).weather == :fair }
