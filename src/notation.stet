@@ -1,5 +1,6 @@
 // Plans as gardeners type and read them, such as "sow beans c2, hoe a".
 import unicode
+import ./deals { Condition, Payment }
 import ./garden { Column, Crop, Spot }
 import ./plans { Job, Plan }
 
@@ -33,21 +34,45 @@ fn Words.spot(edit self) -> Spot { @next("a bed from a1 to c3", word => Spot.fro
 
 fn Words.column(edit self) -> Column { @next("column a, b or c", word => Column.from_name(word)) }
 
-type Verb = sow | pick | pull | hoe | water | rest
+fn Words.skip(edit self, word: Str) -> Bool {
+  if @is_done() or @words[@at] != word { return false }
+  @at += 1
+  true
+}
 
-// Commas are optional, and case doesn't matter.
-pub fn read_plan(text: Str) -> Plan {
+fn Words.condition(edit self) -> Condition? {
+  is_wanted = @skip("if")
+  if not is_wanted and not @skip("unless") { return none }
+  Condition { crop: @crop(), spot: @spot(), is_wanted }
+}
+
+fn Words.payment(edit self, names: [Text]) -> Payment {
+  Payment {
+    to: @next(
+      "a gardener's name",
+      word => names.find_where(name => unicode.name_key(name) == word),
+    ),
+    coins: @next("a number of coins", word => Size.of(try word.to_int())),
+    condition: @condition(),
+  }
+}
+
+type Verb = sow | pick | pull | hoe | water | pay | rest
+
+// Commas are optional, and case doesn't matter. `names` are the gardeners', in their plots' order.
+pub fn read_plan(text: Str, names: [Text]) -> Plan {
   spaced = unicode.name_key(text).replace(",", " ")
   var words = Words { words: spaced.words().map(word => Text(word)) }, plan = Plan {}
 
   // An empty text is refused, so that a slip can't file an empty plan.
   loop {
-    match words.next("sow, pick, pull, hoe, water or rest", word => Verb.from_name(word)) {
+    match words.next("sow, pick, pull, hoe, water, pay or rest", word => Verb.from_name(word)) {
       :sow => plan.jobs.push(:sow(words.crop(), words.spot()))
       :pick => plan.jobs.push(:pick(words.spot()))
       :pull => plan.jobs.push(:pull(words.spot()))
       :hoe => plan.jobs.push(:hoe(words.column()))
       :water => plan.jobs.push(:water(words.column()))
+      :pay => plan.payments.push(words.payment(names))
       :rest => {}
     }
 
@@ -65,6 +90,14 @@ fn job_text(job: Job) -> Text {
   }
 }
 
-pub fn plan_text(plan: Plan) -> Text {
-  if plan == Plan {} { "rest" } else { plan.jobs.map(job_text).join(", ") }
+fn payment_text(payment: Payment, names: [Text]) -> Text {
+  promise = "pay {names[payment.to]} {payment.coins}"
+  condition = payment.condition else return promise
+  word = if condition.is_wanted { "if" } else { "unless" }
+  "{promise} {word} {condition.crop.name} {condition.spot.name}"
+}
+
+pub fn plan_text(plan: Plan, names: [Text]) -> Text {
+  if plan == Plan {} { return "rest" }
+  (plan.jobs.map(job_text) + plan.payments.map(payment => payment_text(payment, names))).join(", ")
 }

@@ -1,21 +1,24 @@
 // A gardener's plan for a week, and what its jobs do to their plot.
+import ./deals { Payment }
 import ./garden { Column, Crop, Plant, Plot, Spot }
 
 pub const jobs_per_week = 4
 
 pub type Job = sow(Crop, Spot) | pick(Spot) | pull(Spot) | hoe(Column) | water(Column)
 
-pub data Plan { jobs: List<Job> = [] }
+// A payment takes no time, so it isn't one of the jobs.
+pub data Plan { jobs: List<Job> = [], payments: List<Payment> = [] }
 
 pub fn Plan.waters(self, spot: Spot) -> Bool { @jobs.has(:water(spot.column)) }
 
 // Why a plan can't be carried out.
-pub type Problem = too_many_jobs | bed_in_use(Spot) | bed_empty(Spot) | not_ripe(Spot)
+pub type Problem = too_many_jobs | too_dear | bed_in_use(Spot) | bed_empty(Spot) | not_ripe(Spot)
 
 Problem is Shown {
   fn text(self) -> Text {
     match self {
       :too_many_jobs => "a week only has time for {jobs_per_week} jobs"
+      :too_dear => "the payments come to more coins than you have at the start of the week"
       :bed_in_use(spot) => "something is growing in {spot.name}, so pick or pull it first"
       :bed_empty(spot) => "nothing is growing in {spot.name}"
       :not_ripe(spot) => "nothing in {spot.name} is ripe"
@@ -38,7 +41,10 @@ fn Job.problem(self, plot: Plot) -> Problem? {
 // Only a plot's own gardener changes what's planted in it before the jobs are done. So a plan that
 // has no problem when it's filed has none when the week resolves, whatever the others plan.
 pub fn Plan.problem(self, plot: Plot) -> Problem? {
+  claim if result is none { deals.total(@payments) <= plot.coins }
+
   if @jobs.size > jobs_per_week { return :too_many_jobs }
+  if not deals.can_afford(@payments, plot.coins) { return :too_dear }
 
   var spadework = Spadework { plot }
   for job in @jobs {

@@ -38,3 +38,17 @@ test "a plan that can't be carried out says why" {
   expect Plan { jobs: List.filled(4, Job.hoe(:a)) }.problem(plot) is none
   expect Plan { jobs: List.filled(5, Job.hoe(:a)) }.problem(plot) == :too_many_jobs
 }
+
+test "payments have to fit the purse together, whatever their conditions" {
+  maybe = Payment {
+    to: 1,
+    coins: 6,
+    condition: deals.Condition { crop: :beans, spot: :a1, is_wanted: true },
+  }
+
+  expect Plan { payments: [maybe, Payment { to: 1, coins: 4 }] }.problem(Plot {}) is none
+  expect Plan { payments: [maybe, Payment { to: 1, coins: 5 }] }.problem(Plot {}) == :too_dear
+  expect Plan { payments: List.filled(200, Payment { to: 1, coins: Size.largest() }) }.problem(
+    Plot {}
+  ) == :too_dear
+}

@@ -1,4 +1,5 @@
 import random
+import ./deals { Condition }
 import ./garden { Bed, Column, Crop, Plant, Weeds }
 import ./notation
 import ./plans { Job }
@@ -8,7 +9,7 @@ import ./weather { Weather }
 fn play(rows: [List<Text>], weather: Weather = :fair) -> List<Plot> {
   var plots = List.filled(rows[0].size, Plot {})
   for row in rows {
-    filed = row.map(text => some(notation.read_plan(text)))
+    filed = row.map(text => some(notation.read_plan(text, ["ann", "bob"])))
     plots = resolve(plots, filed, Sky { weather }).map(report => report.plot())
   }
 
@@ -29,6 +30,17 @@ test "beans that are pulled cast no shade that week" {
 test "in the heat, only watered beds grow" {
   plot = play([["sow tomato a1, sow tomato b1, water b", "rest"]], :hot)[0]
   expect plot.worth(:a1) == 0 and plot.worth(:b1) == 4
+}
+
+fn purses(ann: Str, bob: Str) -> List<Int> { play([[ann, bob]]).map(plot => plot.coins) }
+
+test purses {
+  "pay bob 3", "pay ann 10"                                 => [17, 3]
+  "pay bob 3 if flowers a2", "sow flowers a2"               => [7, 13]
+  "pay bob 3 if flowers a2", "sow flowers a1, sow beans a2" => [10, 10]
+  "pay bob 3 if flowers a2", "sow flowers a2, pull a2"      => [10, 10]
+  "pay bob 3 unless beans a2", "sow beans a2"               => [10, 10]
+  "pay bob 3 unless beans a2, sow beans a2", "rest"         => [7, 13]
 }
 
 // A model of README.md's rules. It lays the ring out as one strip of beds, three columns to a plot.
@@ -103,6 +115,19 @@ fn Strip.play(edit self, plans: [Plan], sky: Sky) {
     for job in plan.jobs { @work(plot, job) }
   }
 
+  for plot, plan in plans {
+    for payment in plan.payments {
+      if payment.condition is some(terms) {
+        crop = @columns[3 * payment.to + Int(terms.spot) % 3][Int(terms.spot) / 3].crop
+        if terms.is_wanted and crop != terms.crop.name { continue }
+        if not terms.is_wanted and crop == terms.crop.name { continue }
+      }
+
+      @coins[plot] -= payment.coins
+      @coins[payment.to] += payment.coins
+    }
+  }
+
   dug = copy self
   for x in 0..dug.columns.size {
     is_watered = plans[x / 3].jobs.has(:water(Column.all[x % 3]))
@@ -110,8 +135,8 @@ fn Strip.play(edit self, plans: [Plan], sky: Sky) {
   }
 }
 
-// Tries random jobs, and keeps those that can be done.
-fn random_plan(edit chance: random.Rng, plot: Plot) -> Plan {
+// Tries random jobs and payments, and keeps those that can be done.
+fn random_plan(edit chance: random.Rng, plot: Plot, plots: Size) -> Plan {
   var plan = Plan {}
   for _ in 0..8 {
     spot = Spot.all[chance.below(9)]
@@ -123,7 +148,13 @@ fn random_plan(edit chance: random.Rng, plot: Plot) -> Plan {
       else => :hoe(spot.column)
     }
 
-    longer = Plan { ..plan, jobs: plan.jobs + [job] }
+    var longer = Plan { ..plan, jobs: plan.jobs + [job] }
+    if chance.below(4) == 0 {
+      terms = Condition { crop: Crop.all[chance.below(5)], spot, is_wanted: chance.below(2) == 0 }
+      condition = if chance.below(3) == 0 { none } else { some(terms) }
+      longer.payments.push(Payment { to: chance.below(plots), coins: chance.below(8), condition })
+    }
+
     if longer.problem(plot) is none { plan = longer }
   }
 
@@ -138,7 +169,7 @@ test "a whole season agrees with the model" (seed: Int, size: RingSize) {
   for week in 1..=12 {
     var filed = List<Plan?>()
     for plot in plots {
-      filed.push(if chance.below(5) == 0 { none } else { random_plan(edit chance, plot) })
+      filed.push(if chance.below(5) == 0 { none } else { random_plan(edit chance, plot, size) })
     }
 
     sky = weather.sky_of(seed, week)

@@ -1,0 +1,66 @@
+// Payments between gardeners. One can depend on what its payee plants, so that a bargain doesn't
+// have to rest on trust.
+import ./garden { Crop, Plot, Spot }
+
+// That a bed of the payee's holds a crop once the week's jobs are done, or that it doesn't.
+pub data Condition { crop: Crop, spot: Spot, is_wanted: Bool }
+
+pub data Payment { to: Size, coins: Size, condition: Condition? = none }
+
+fn Payment.is_due(self, dug: [Plot]) -> Bool {
+  condition = @condition else return true
+  dug[@to].bed(condition.spot).holds(condition.crop) == condition.is_wanted
+}
+
+pub spec fn total(payments: [Payment]) -> Int { payments.sum(payment => payment.coins) }
+
+pub fn can_afford(payments: [Payment], purse: Int) -> Bool {
+  claim result == (total(payments) <= purse)
+
+  if purse < 0 { return false }
+  var left = purse
+  for payment in payments {
+    if payment.coins > left { return false }
+    left -= payment.coins
+  }
+
+  true
+}
+
+// Makes the payments of one gardener.
+fn pay(edit purses: [Int], payer: Size, payments: [Payment]) {
+  claim purses.sum() == (old purses).sum()
+  claim every plot in 0..purses.size {
+    purses[plot] >= old purses[plot] - if plot == payer { total(payments) } else { 0 }
+  }
+
+  for payment in payments {
+    purses[payer] -= payment.coins
+    purses[payment.to] += payment.coins
+  }
+}
+
+// Makes everyone's payments. `due` has a list for each purse.
+pub fn settle(purses: [Int], due: [List<Payment>]) -> List<Int> {
+  require due.size == purses.size
+  claim result.size == purses.size and result.sum() == purses.sum()
+  claim every plot in 0..purses.size { result[plot] >= purses[plot] - total(due[plot]) }
+
+  var settled = copy purses
+  for payer, payments in due {
+    invariant settled.size == purses.size and settled.sum() == purses.sum()
+    invariant every plot in 0..purses.size {
+      settled[plot] >= purses[plot] - if plot < payer { total(due[plot]) } else { 0 }
+    }
+
+    pay(edit settled, payer, payments)
+  }
+
+  settled
+}
+
+pub fn falling_due(payments: [Payment], dug: [Plot]) -> List<Payment> {
+  claim total(result) <= total(payments)
+
+  payments.filter(payment => payment.is_due(dug))
+}
