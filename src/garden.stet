@@ -38,6 +38,10 @@ pub data Bed { plant: Plant? = none, weeds: Weeds = :clear }
 
 pub fn Bed.holds(self, crop: Crop) -> Bool { @plant is some(plant) and plant.crop == crop }
 
+pub fn Bed.pumpkin_pounds(self) -> Size {
+  if @plant is some(plant) and plant.crop == :pumpkin { plant.worth } else { 0 }
+}
+
 pub fn Bed.is_choked(self) -> Bool { @weeds is :choking | :seeding }
 
 fn Bed.has_grown(self, crop: Crop) -> Bool {
@@ -108,6 +112,10 @@ fn Plot.sends(self, influence: Influence, to: Spot, shift: Int) -> Bool {
 }
 
 pub fn Surroundings.reach(self, influence: Influence, to: Spot) -> Reach {
+  claim if influence == :pollen and result.neighbor {
+    Spot.all.any(spot => @west.bed(spot).holds(:flowers) or @east.bed(spot).holds(:flowers))
+  }
+
   Reach {
     own: @own.sends(influence, to, 0),
     neighbor: @west.sends(influence, to, -3) or @east.sends(influence, to, 3),

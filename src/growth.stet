@@ -4,6 +4,9 @@ import ./weather { Sky }
 
 const weeks_in_bloom = 5
 
+// The most that a pumpkin gains in a week without pollen from over the fence.
+pub const most_pounds_alone = 3
+
 // What a bed had to grow in.
 pub data Conditions {
   shade: Reach,
@@ -59,6 +62,10 @@ table next_weeds(weeds: Weeds, is_seeded: Bool) -> Weeds {
 pub data BedWeek { before: Bed, conditions: Conditions, progress: Progress, after: Bed }
 
 pub fn grow(bed: Bed, conditions: Conditions) -> BedWeek {
+  claim if not conditions.pollen.neighbor {
+    result.after.pumpkin_pounds() <= bed.pumpkin_pounds() + most_pounds_alone
+  }
+
   progress = progress_of(bed, conditions)
   plant = match progress {
     :grew(gain) => bed.plant.map(was => Plant { ..was, age: was.age + 1, worth: was.worth + gain })

@@ -1,0 +1,53 @@
+// The village show, which ends the season and decides who won.
+import ./garden { Plot }
+import ./growth
+
+pub const season_weeks = 12
+
+pub const prize_pounds = 45
+pub const rosette_coins = 25
+pub const best_in_show_coins = 10
+
+// A whole season of a gardener's own flowers doesn't make a prize pumpkin.
+pub proof fn prizes_take_a_neighbor() {
+  claim season_weeks * growth.most_pounds_alone < prize_pounds
+}
+
+// A gardener shows their heaviest pumpkin, and sells what's ripe. Gardeners who tie share a place.
+pub data Entry { plot: Size, purse: Int, last_crops: Int, pounds: Size, is_best_in_show: Bool }
+
+pub fn Entry.has_rosette(self) -> Bool { @pounds >= prize_pounds }
+
+pub fn Entry.score(self) -> Int {
+  rosette = if @has_rosette() { rosette_coins } else { 0 }
+  best = if @is_best_in_show { best_in_show_coins } else { 0 }
+  @purse + @last_crops + @pounds + rosette + best
+}
+
+pub fn Entry.place(self, entries: [Entry]) -> Int {
+  1 + entries.count(other => other.score() > @score())
+}
+
+fn heaviest_pumpkin(plot: Plot) -> Size {
+  var heaviest: Size = 0
+  for bed in plot.beds { heaviest = max(heaviest, bed.pumpkin_pounds()) }
+  heaviest
+}
+
+fn ripe_worth(plot: Plot) -> Int {
+  plot.beds.sum(bed => if bed.plant is some(plant) and plant.is_ripe() { plant.worth } else { 0 })
+}
+
+// Returns the entries, with the highest score first.
+pub fn judge(plots: [Plot]) -> List<Entry> {
+  weights = plots.map(heaviest_pumpkin)
+  entries = List.filled_by(plots.size, plot => Entry {
+    plot,
+    purse: plots[plot].coins,
+    last_crops: ripe_worth(plots[plot]),
+    pounds: weights[plot],
+    is_best_in_show: weights[plot] > 0 and weights[plot] == weights.max(),
+  })
+
+  entries.sorted_by(entry => -entry.score())
+}
