@@ -1,0 +1,216 @@
+// The whole state of a game, and the rules for when a week closes. It uses no ports, so it's given
+// the time.
+import ./deals
+import ./garden { Plot }
+import ./plans { Plan }
+import ./roster { Gardener, Seat }
+import ./show { season_weeks }
+import ./weather { Sky }
+import ./week { Report }
+
+// How long a week stays open in real time.
+pub type Round = Duration where 1s <= it <= 365 * 24h, "has to be from a second to a year"
+
+// A week that has resolved, with a report for each plot.
+pub data Week { closed: Moment, reports: List<Report> }
+
+pub type Season {
+  pub readonly seed: Int,
+  pub readonly round: Round,
+  pub readonly gardeners: List<Gardener> = [],
+  pub readonly plots: List<Plot> = [],
+  pub readonly weeks: List<Week> = [],
+  // The open week's. It's none before the season starts, and after it ends.
+  pub readonly deadline: Moment? = none,
+  // The open week's plans, by plot. This is private, which keeps them sealed.
+  filed: List<Plan?> = [],
+}
+  claim @plots.size == @gardeners.size and @filed.size == @gardeners.size
+  claim @weeks.size <= season_weeks and (@deadline is none or @weeks.size < season_weeks)
+
+  // Nobody is in debt, or has promised more than they have.
+  claim every plot in 0..@plots.size {
+    @plots[plot].coins >= 0
+      and if @filed[plot] is some(plan) { deals.can_afford(plan.payments, @plots[plot].coins) }
+  }
+
+  // What happened in a week never changes.
+  claim every method { keeps_history(old self, self) }
+
+pub spec fn keeps_history(was: Season, now: Season) -> Bool {
+  was.weeks.size <= now.weeks.size
+    and every week in 0..was.weeks.size { identical(now.weeks[week], was.weeks[week]) }
+}
+
+pub type Refusal =
+  | name_taken
+  | already_started
+  | too_few_gardeners
+  | not_started
+  | not_open_yet
+  | late
+
+Refusal is Shown {
+  fn text(self) -> Text {
+    match self {
+      :name_taken => "another gardener has that name"
+      :already_started => "the season has already started"
+      :too_few_gardeners => "it takes two gardeners to start"
+      :not_started => "the season hasn't started"
+      :not_open_yet => "that week hasn't opened yet"
+      :late => "that week has closed"
+    }
+  }
+}
+
+pub fn Season.new(seed: Int, round: Round) -> Season { Season { seed, round } }
+
+pub fn Season.has_started(self) -> Bool { @deadline is not none or not @weeks.is_empty() }
+
+// Weeks count from 1.
+pub fn Season.next_week(self) -> Int { @weeks.size + 1 }
+
+pub fn Season.sky(self, week: Int) -> Sky { weather.sky_of(@seed, week) }
+
+pub fn Season.names(self) -> List<Text> { @gardeners.map(gardener => Text(gardener.name)) }
+
+pub fn Season.has_filed(self, plot: Size) -> Bool { @filed[plot] is not none }
+
+// The plan that counted in a closed week, or that stands in the open one.
+pub fn Season.own_plan(self, seat: Seat, week: Int) -> Plan? { @plan_of(seat.plot, week) }
+
+fn Season.plan_of(self, plot: Size, week: Int) -> Plan? {
+  require 1 <= week <= @next_week()
+
+  if week <= @weeks.size { @weeks[week - 1].reports[plot].plan } else { @filed[plot] }
+}
+
+pub fn Season.join(edit self, gardener: Gardener) {
+  if @has_started() { fail Refusal.already_started }
+  if roster.find(@gardeners, gardener.name) is not none { fail Refusal.name_taken }
+
+  @gardeners.push(gardener)
+  @plots.push(Plot {})
+  @filed.push(none)
+}
+
+pub fn Season.start(edit self, now: Moment) {
+  if @has_started() { fail Refusal.already_started }
+  if @gardeners.size < 2 { fail Refusal.too_few_gardeners }
+
+  @deadline = now + @round
+}
+
+// The only place where a week resolves. The result depends on the plots, the plans and the sky, and
+// neither on the time nor on who is asking.
+fn Season.close_week(edit self, at: Moment) {
+  proved require @deadline is not none
+  claim @weeks == old @weeks + [Week { closed: at, reports: (old self).outcome() }]
+  claim @plots == (old self).outcome().map(report => report.plot())
+  claim every plan in @filed { plan is none }
+
+  reports = @outcome()
+  @plots = reports.map(report => report.plot())
+  @weeks.push(Week { closed: at, reports })
+  @filed = List.filled(@plots.size, none)
+  @deadline = if @weeks.size < season_weeks { at + @round } else { none }
+}
+
+fn Season.outcome(self) -> List<Report> { week.resolve(@plots, @filed, @sky(@next_week())) }
+
+pub fn Season.is_overdue(self, now: Moment) -> Bool { @deadline is some(end) and now >= end }
+
+// Closes each week whose deadline has passed. It's closed as of that deadline and not of `now`, so
+// it makes no difference when anyone notices.
+pub fn Season.catch_up(edit self, now: Moment) {
+  claim not @is_overdue(now)
+  claim if not (old self).is_overdue(now) { identical(self, old self) }
+  claim @closed_on_time(old self, now)
+
+  while @deadline is some(end) and now >= end {
+    invariant keeps_history(old self, self) and @closed_on_time(old self, now)
+    invariant @round == old @round
+    invariant @deadline is none or @deadline == @due(old self, @weeks.size)
+
+    @close_week(end)
+  }
+}
+
+// Each week that has closed since `was` did so at its deadline, which had come.
+spec fn Season.closed_on_time(self, was: Season, now: Moment) -> Bool {
+  every index in was.weeks.size..@weeks.size {
+    @weeks[index].closed <= now and @weeks[index].closed == @due(was, index)
+  }
+}
+
+spec fn Season.due(self, was: Season, index: Int) -> Moment? {
+  if index <= was.weeks.size { was.deadline } else { @weeks[index - 1].closed + was.round }
+}
+
+// Files a plan for `week`, or replaces one, and closes the week if it was the last to be filed.
+pub fn Season.file(edit self, seat: Seat, week: Int, plan: Plan, now: Moment) {
+  require seat.plot < @gardeners.size
+
+  // The plan counts whole, for the week that it names, or else nothing changes.
+  claim if succeeds {
+    week == (old self).next_week() and @own_plan(seat, week) == plan
+  }
+
+  claim if fails { identical(self, old self) }
+  claim if succeeds {
+    every other in 0..@gardeners.size {
+      other == seat.plot or @plan_of(other, week) == (old self).plan_of(other, week)
+    }
+  }
+
+  // It's called late just if it is, and a workable plan that's on time is taken.
+  claim (fails Refusal.late) == (old self).has_closed(week, now)
+  claim succeeds
+    == (old @deadline is some(end)
+      and now < end
+      and week == old @weeks.size + 1
+      and plan.problem(old @plots[seat.plot]) is none)
+
+  // The week closes just if everyone else had filed.
+  claim if succeeds {
+    spec is_last = every other in 0..@gardeners.size {
+      other == seat.plot or (old self).has_filed(other)
+    }
+
+    @weeks.size == old @weeks.size + if is_last { 1 } else { 0 }
+  }
+
+  if week <= @weeks.size or (week == @next_week() and @is_overdue(now)) { fail Refusal.late }
+  if not @has_started() { fail Refusal.not_started }
+  if week > @next_week() or @deadline is none { fail Refusal.not_open_yet }
+  if plan.problem(@plots[seat.plot]) is some(problem) { fail problem }
+
+  @filed[seat.plot] = plan
+  if @filed.all(filed => filed is not none) { @close_week(now) }
+}
+
+spec fn Season.has_closed(self, week: Int, now: Moment) -> Bool {
+  week <= @weeks.size or (week == @weeks.size + 1 and @deadline is some(end) and end <= now)
+}
+
+// Two plans that are both in time leave the same season, whichever of them comes first.
+pub fn order_makes_no_difference(
+  season: Season,
+  first: (Seat, Plan),
+  second: (Seat, Plan),
+  earlier: Moment,
+  later: Moment,
+) -> ProofOnly<Bool> {
+  require first.0.plot < season.gardeners.size, second.0.plot < season.gardeners.size
+  require first.0.plot != second.0.plot
+  require not season.has_filed(first.0.plot), not season.has_filed(second.0.plot)
+  claim if succeeds { result }
+
+  week = season.next_week()
+  var one = copy season, other = copy season
+  one.file(first.0, week, first.1, earlier)
+  one.file(second.0, week, second.1, later)
+  other.file(second.0, week, second.1, earlier)
+  other.file(first.0, week, first.1, later)
+  proof_only(identical(one, other))
+}

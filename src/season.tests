@@ -1,0 +1,92 @@
+import random
+import ./notation
+
+const opening = Moment.from_seconds(1_800_000_000)
+
+// Plot n belongs to user n.
+fn started(seed: Int = 1) -> Season {
+  var season = Season(seed, 24h)
+  for user, name in ["ann", "bob", "cat"] { season.join(Gardener { name, user }) }
+  season.start(opening)
+  season
+}
+
+fn Season.send(edit self, user: Int, week: Int, text: Str, after: Duration = 0s) {
+  seat = roster.seat_of(@gardeners, user, none)
+  @file(seat, week, notation.read_plan(text, @names()), opening + after)
+}
+
+fn Season.counted(self, week: Int) -> List<Text> {
+  @weeks[week - 1].reports.map(report => {
+    if report.plan is some(plan) { notation.plan_text(plan, @names()) } else { "" }
+  })
+}
+
+test "a season takes two gardeners with different names, and nobody joins once it has started" {
+  var season = Season(1, 1h)
+  season.join(Gardener { name: "ann", user: 0 })
+  expect season.join(Gardener { name: "ANN", user: 1 }) fails :name_taken
+  expect season.start(opening) fails :too_few_gardeners
+  expect season.send(0, 1, "rest") fails Refusal.not_started
+
+  season = started()
+  expect season.join(Gardener { name: "dan", user: 3 }) fails :already_started
+  expect season.start(opening) fails :already_started
+}
+
+test "the last plan closes the week, with each gardener's latest" {
+  var season = started()
+  season.send(0, 1, "sow beans a1")
+  season.send(1, 1, "hoe a")
+  season.send(0, 1, "sow tomato a1")
+  expect season.weeks.is_empty()
+  expect season.send(2, 2, "rest") fails Refusal.not_open_yet
+
+  season.send(2, 1, "rest", after: 1h)
+  expect season.counted(1) == ["sow tomato a1", "hoe a", "rest"]
+  expect season.deadline == opening + 25h
+  expect season.send(0, 1, "rest", after: 1h) fails Refusal.late
+}
+
+test "a plan is late from the very moment of the deadline" {
+  var season = started()
+  season.send(0, 1, "hoe a", after: 24h - 1us)
+  expect season.send(0, 1, "hoe b", after: 24h) fails Refusal.late
+  season.catch_up(opening + 24h)
+  expect season.counted(1) == ["hoe a", "", ""]
+
+  // A clock that's set back doesn't open it again.
+  expect season.send(0, 1, "hoe b") fails Refusal.late
+}
+
+test "a forgotten season ends after twelve weeks" {
+  var season = started()
+  season.catch_up(opening + 1_000_000h)
+  expect season.weeks.size == 12 and season.deadline is none
+  expect season.send(0, 12, "rest") fails Refusal.late
+  expect season.send(0, 13, "rest") fails Refusal.not_open_yet
+}
+
+test "it makes no difference when, or how often, anyone looks" (seed: Int, hours: List<u8>) {
+  var watched = started(seed)
+  watched.send(1, 1, "sow beans a2, pay ann 2")
+  var ignored = copy watched
+  for hour in hours { watched.catch_up(opening + 1h * Int(hour)) }
+  watched.catch_up(opening + 256h)
+  ignored.catch_up(opening + 256h)
+  expect watched == ignored
+}
+
+test "plans and their replacements can arrive in any order" (seed: Int) {
+  plans = ["sow beans c2, pay bob 9", "sow tomato a2, pay cat 10 unless beans c1", "sow flowers a1"]
+  var orderly = started(seed)
+  var shuffled = started(seed)
+  var users = [0, 1, 2]
+  var chance = random.new(seed)
+  for user in users { orderly.send(user, 1, plans[user]) }
+
+  chance.shuffle(edit users)
+  shuffled.send(users[1], 1, "sow pumpkin b2")
+  for user in users { shuffled.send(user, 1, plans[user]) }
+  expect shuffled == orderly
+}
