@@ -1,5 +1,6 @@
 // The whole state of a game, and the rules for when a week closes. It uses no ports, so it's given
 // the time.
+import bytes { Bytes }
 import ./deals
 import ./garden { Plot }
 import ./plans { Plan }
@@ -36,6 +37,16 @@ pub type Season {
 
   // What happened in a week never changes.
   claim every method { keeps_history(old self, self) }
+
+Season is Bytes { is_saved = true }
+
+pub fn Season.encode(self) -> List<u8> {
+  claim decode(result) == self
+
+  bytes.encode(self)
+}
+
+pub fn decode(saved: [u8]) -> Season? { bytes.try_decode<Season>(saved) }
 
 pub spec fn keeps_history(was: Season, now: Season) -> Bool {
   was.weeks.size <= now.weeks.size

@@ -1,0 +1,126 @@
+// The shared folder. A whole game is one file, which is only read or replaced under a lock, so a
+// change happens at a single rename, or not at all.
+//
+// Whoever may write to the folder may play. Other players can plant links there, so every name goes
+// through an `io.Folder`, which follows none.
+import file_details
+import io
+import sha256
+import unix { Process }
+import ./season { Season }
+
+const season_name = "season"
+const draft_name = ".season.draft"
+const lock_name = ".lock"
+
+// These are set whatever the umask is, or one careful player would shut the others out.
+const season_mode = 0o644
+const lock_mode = 0o666
+
+const sticky_bit = 0o1000
+
+// A turn takes milliseconds, so a lock that's held this long belongs to a suspended program.
+const patience = 15s
+
+// Raise this number whenever a rule of the game changes. Otherwise the outcome of a week would
+// depend on whose version of the program resolved it.
+const header = "over the garden fence, rules 1\n"
+
+pub type Trouble = no_season | has_season | sticky | busy | other_rules | damaged | unsure(Text)
+
+Trouble is Shown {
+  fn text(self) -> Text {
+    match self {
+      :no_season => "there's no season in this folder: use --folder DIR, or begin one with `new`"
+      :has_season => "this folder already has a season"
+      :sticky => "players can't replace each other's files in a sticky folder: use one inside it"
+      :busy => "another player's program is holding the folder: try again"
+      :other_rules => "the file `season` wasn't written by this version of the game"
+      :damaged => "the file `season` is damaged"
+      :unsure(why) => "the disk failed as the season was saved, so run that again: {why}"
+    }
+  }
+}
+
+// The kernel releases the lock when the result is dropped or the process dies. It's on a file
+// because a lock on a folder doesn't reach other machines that mount it.
+fn take_turn(folder: io.Folder) -> io.File {
+  lock = folder.open_to_write(lock_name, durable: false)
+  details = file_details.metadata_of(lock)
+
+  // A second link could be to any file of this user's.
+  if details.mode != lock_mode and details.user == Process.user() and details.links == 1 {
+    file_details.set_metadata(lock, mode: lock_mode)
+  }
+
+  lock.lock(wait: patience) catch io.Error { reason: :busy, .. } { fail Trouble.busy }
+  lock
+}
+
+fn load(folder: io.Folder) -> Season {
+  // The last writer may have died between its rename and its sync. Nobody may be told of a week
+  // that a power cut could still undo.
+  folder.sync()
+
+  contents = folder.read(season_name)
+  rest = contents.strip_prefix(header) else fail Trouble.other_rules
+  if rest.size < 32 or sha256.sha256(rest[32..]) != rest[..32] { fail Trouble.damaged }
+  season.decode(rest[32..]) else fail Trouble.damaged
+}
+
+// `Folder.save` won't do here, since the old file and any abandoned draft may be another user's.
+fn save(folder: io.Folder, game: Season) {
+  claim before io.Folder.rename(_, _, _, _, _) { io.File.sync returned _ }
+
+  body = game.encode()
+  folder.remove(draft_name, durable: false)
+  draft = folder.create_new(draft_name, replacing: none)
+  file_details.set_metadata(draft, mode: season_mode)
+  draft.add(concat([header, sha256.sha256(body), body]))
+  draft.sync()
+  folder.rename(draft_name, season_name) catch e { fail Trouble.unsure("{e}") }
+}
+
+// Begins a season, and returns whether other users may write to its folder.
+pub fn create(path: Path, game: Season) -> Bool {
+  folder = io.Folder.open_or_create(path)
+  mode = file_details.metadata_of(folder).mode
+  if (mode & sticky_bit) != 0 { fail Trouble.sticky }
+
+  _turn = take_turn(folder)
+  if folder.exists(season_name) { fail Trouble.has_season }
+  save(folder, game)
+  (mode & 0o022) != 0
+}
+
+// The season as a visit left it, and the time that the visit went by.
+pub data Visit { game: Season, now: Moment }
+
+// Takes a turn at the folder, resolves any week that's overdue, and then makes a change. Print only
+// after it returns, so that a stalled terminal doesn't hold up the other players.
+pub fn visit<E>(path: Path, change: fn(edit Season, Moment) fails E) -> Visit {
+  folder = io.Folder.open_to_edit(path) catch io.Error { reason: :missing, .. } {
+    fail Trouble.no_season
+  }
+
+  if not folder.exists(season_name) { fail Trouble.no_season }
+
+  _turn = take_turn(folder)
+  var game = load(folder)
+
+  // The clock is read under the lock, so a plan that waited past the deadline is late.
+  now = Clock.now()
+  if game.is_overdue(now) {
+    game.catch_up(now)
+    save(folder, game)
+  }
+
+  unchanged = copy game
+  change(edit game, now)
+  if game != unchanged { save(folder, game) }
+  Visit { game, now }
+}
+
+pub fn look(path: Path) -> Visit {
+  visit(path, (edit _, _) => {})
+}

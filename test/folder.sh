@@ -1,0 +1,31 @@
+#!/bin/sh
+# Tries the built game on a real disk, with what other players might leave in its folder.
+set -eu
+
+fail() { echo "$1"; exit 1; }
+refuses() { code=0; "$PROGRAM" "$@" 2> err || code=$?; [ "$code" = 4 ] || fail "$*: exit $code"; }
+
+# A private umask doesn't shut the other players out.
+mkdir -m 770 lane
+(umask 077; "$PROGRAM" -f lane new; "$PROGRAM" -f lane join ann) > out
+[ "$(stat -c %a lane/season lane/.lock | tr '\n' ' ')" = "644 666 " ] || fail "wrong modes"
+
+mkdir -m 1777 sticky
+refuses -f sticky new
+grep -q sticky err
+
+# A planted link doesn't lead to a player's own files.
+echo mine > diary
+chmod 600 diary
+ln -s ../diary lane/.season.draft
+"$PROGRAM" -f lane join bob > out
+ln -f diary lane/.season.draft
+ln -f diary lane/.lock
+"$PROGRAM" -f lane join cat > out
+ln -sf ../diary lane/.lock
+refuses -f lane join dan
+[ "$(cat diary) $(stat -c %a diary)" = "mine 600" ] || fail "the diary was changed"
+
+# The lock comes back if someone tidies it away.
+rm lane/.lock
+"$PROGRAM" -f lane | grep -q cat
