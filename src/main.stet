@@ -4,28 +4,41 @@ import io
 import settings
 import system
 import unix { Process }
-import ./roster { Gardener, Name }
+import zone
+import ./notation
+import ./plans
+import ./roster { Gardener, Name, Seat }
 import ./season { Round, Season }
-import ./shed
+import ./shed { Visit }
+import ./show { season_weeks }
+import ./status
 
 // Over the Garden Fence, a gardening game for neighbors who share a folder.
 data Options {
   folder: cli.File?,  // the shared folder, if it isn't $FENCE_FOLDER or the current one
+  gardener: Text?,    // who you are, if you have several plots
   command: Command?,
 }
 
 type Command =
-  | new(Setup)        // begin a season in the folder
-  | join(name: Name)  // take a plot
-  | start             // open the first week, once everyone has joined
-  | status            // show how things stand (the default)
+  | new(Setup)                          // begin a season in the folder
+  | join(name: Name)                    // take a plot
+  | start                               // open the first week, once everyone has joined
+  | plan(week: WeekNumber, job: Words)  // file your plan for a week, or replace it
+  | status                              // show how things stand (the default)
+
+type WeekNumber = Int where 1 <= it <= season_weeks
+type Words = List<Text> where it.size > 0
 
 data Setup {
   round: Round = 24h,  // how long each week stays open
   seed: Int?,          // repeat another season's weather and weeds
 }
 
-Options is cli.Cli { folder as "-f --folder DIR", command as "COMMAND" }
+Options is cli.Cli {
+  folder as "-f --folder DIR", gardener as "--as NAME", command as "COMMAND"
+}
+
 Setup is cli.Cli { round as "--round TIME" }
 
 fn begin_season(folder: Path, setup: Setup) -> Text {
@@ -42,8 +55,8 @@ fn join(folder: Path, name: Name) -> Text {
   "{name} has a plot. When everyone has one, run `fence start`.\n"
 }
 
-fn start(folder: Path) -> Text {
-  _ = shed.visit(folder, (edit game, now) => {
+fn start(folder: Path, name: Text?) -> Text {
+  visit = shed.visit(folder, (edit game, now) => {
     if not game.gardeners.any(gardener => gardener.user == Process.user()) {
       fail roster.NoSeat.not_joined
     }
@@ -51,27 +64,79 @@ fn start(folder: Path) -> Text {
     game.start(now)
   })
 
-  "Week 1 is open.\n"
+  overview(visit, name)
 }
 
-fn status(folder: Path) -> Text {
-  game = shed.look(folder).game
-  stage = if game.has_started() { "Week {game.next_week()}" } else { "Not started" }
-  "{stage}: {game.names().join(", ")}\n"
+fn my_seat(game: Season, name: Text?) -> Seat {
+  roster.seat_of(game.gardeners, Process.user(), name)
+}
+
+// `counted` is the plan that stood when the week closed.
+data Late { week: Int, counted: Text? }
+
+Late is Shown {
+  fn text(self) -> Text {
+    instead = if @counted is some(plan) {
+      "your earlier plan counted: {plan}"
+    } else {
+      "you had no plan"
+    }
+
+    "late: week {@week} has closed, and {instead}"
+  }
+}
+
+// A plan names its week, so that one that's late can't be taken for the next week's.
+fn file_plan(folder: Path, name: Text?, week: WeekNumber, text: Str) -> Text {
+  var is_repeat = false
+  visit = shed.visit(folder, (edit game, now) => {
+    seat = my_seat(game, name)
+    plan = notation.read_plan(text, game.names())
+    game.file(seat, week, plan, now) catch season.Refusal.late {
+      // Someone whose program died before it could answer has to be able to try again.
+      counted = game.own_plan(seat, week)
+      is_repeat = counted == plan
+      if is_repeat { return }
+      fail Late { week, counted: counted.map(was => notation.plan_text(was, game.names())) }
+    }
+  })
+
+  game = visit.game
+  if is_repeat {
+    return "Week {week} has closed, and that's the plan that counted.\n"
+  }
+
+  if week < game.next_week() { return "You filed last, so week {week} has resolved.\n" }
+  status.own_plan(game, my_seat(game, name)) + status.waiting_for(game)
+}
+
+fn overview(visit: Visit, name: Text?) -> Text {
+  game = visit.game
+  if not game.has_started() { return status.lobby(game) }
+  deadline = game.deadline else return "The season is over.\n"
+
+  // The deadline is printed with its zone's name, so it's still right in UTC.
+  here = zone.local(system.time_zone()) catch zone.UnknownZone(_) { zone.Zone.new_utc() }
+  text = status.open_week(game, deadline, visit.now, here)
+  seat = my_seat(game, name) catch :not_joined | :which_one { return text }
+  text + status.own_plan(game, seat)
 }
 
 fn run(options: Options, folder: Path) -> Text {
+  name = options.gardener
   match options.command else :status {
     :new(setup) => begin_season(folder, setup)
-    :join(name) => join(folder, name)
-    :start => start(folder)
-    :status => status(folder)
+    :join(new_name) => join(folder, new_name)
+    :start => start(folder, name)
+    :plan(week, jobs) => file_plan(folder, name, week, jobs.join(" "))
+    :status => overview(shed.look(folder), name)
   }
 }
 
 table Exit | code: u8 {
   refused  | 1
   misused  | 2
+  late     | 3
   trouble  | 4
 }
 
@@ -87,7 +152,9 @@ fn main() -> u8 {
 
   output = run(options, folder) catch failure {
     return match failure {
-      season.Refusal(_) | roster.NoSeat(_) => complain(:refused, "{failure}")
+      season.Refusal(_) | roster.NoSeat(_) | plans.Problem(_) => complain(:refused, "{failure}")
+      notation.Misreading(_) => complain(:misused, "{failure}")
+      Late(_) => complain(:late, "{failure}")
       shed.Trouble(_) | io.Error(_) => complain(:trouble, "{failure}")
     }
   }

@@ -1,6 +1,7 @@
 // These tests run the real main on a simulated machine.
 import server/scenarios {
-  CommandResult, check_all_or_nothing, check_concurrent, read_file_bytes, run_command, write_file,
+  CommandResult, check_all_or_nothing, check_concurrent, move_clock, read_file_bytes, run_command,
+  write_file,
 }
 
 // Runs a command that has to succeed, and returns what it printed.
@@ -14,8 +15,17 @@ fn refusal(exit_code: Int, message: Str) -> CommandResult {
   CommandResult { exit_code, stderr: "fence: {message}\n" }
 }
 
+fn strangers_main() -> u8 {
+  var process = unix.FakeProcess.new()
+  process.own_user = 1001
+  with Process = take process { main() }
+}
+
+// Runs a command as a user who hasn't joined.
+fn as_stranger(arguments: Str) -> CommandResult { run_command(arguments, program: "stranger") }
+
 fn with_lobby(scene: fn()) {
-  scenarios.run(main, autostart: false, () => {
+  scenarios.run(main, autostart: false, other_programs: _ => strangers_main(), () => {
     for command in ["new --seed 1", "join ann", "join bob"] { _ = fence(command) }
     scene()
   })
@@ -26,6 +36,7 @@ test "gardeners join until one of them starts the season" with scenarios {
     expect run_command("new") == refusal(4, "this folder already has a season")
     expect run_command("join Ann") == refusal(1, "another gardener has that name")
     expect run_command("join a,b").exit_code == 2
+    expect as_stranger("start") == refusal(1, "you have no plot here")
     expect fence("start").contains("Week 1")
     expect run_command("join cat") == refusal(1, "the season has already started")
   })
@@ -64,4 +75,57 @@ test "gardeners can join while others join or start" with scenarios {
 
 test "whatever fails, a gardener has joined or hasn't" with scenarios {
   with_lobby(() => check_all_or_nothing("join cat", reads: ["status"]))
+}
+
+// Ann has filed for week 1, and Bob hasn't.
+fn with_week_open(scene: fn()) {
+  with_lobby(() => {
+    for command in ["start", "--as ann plan 1 sow beans c2"] { _ = fence(command) }
+    scene()
+  })
+}
+
+test "a plan can be replaced until the last one is filed" with scenarios {
+  with_week_open(() => {
+    expect fence("plan 1 Sow tomato a1 hoe b --as ann")
+      == "Your sealed plan for week 1: sow tomato a1, hoe b\nWaiting for bob.\n"
+    expect fence("--as bob plan 1 rest").starts_with("You filed last, so week 1 has resolved.")
+    expect run_command("--as ann plan 1 hoe a")
+      == refusal(3, "late: week 1 has closed, and your earlier plan counted: sow tomato a1, hoe b")
+    expect fence("--as bob plan 1 rest") == "Week 1 has closed, and that's the plan that counted.\n"
+    expect fence("").contains("Week 2 of 12") and fence("").contains("Waiting for ann, bob.")
+  })
+}
+
+test "a replacement with a mistake in it leaves the earlier plan standing" with scenarios {
+  with_week_open(() => {
+    expect run_command("--as ann plan 1 sow tomato a1, pick b1")
+      == refusal(1, "nothing is growing in b1")
+    expect run_command("--as ann plan 1 sow tomato a1, hoe d")
+      == refusal(2, "expected column a, b or c, but found \"d\"")
+    expect run_command("--as ann plan 2 rest") == refusal(1, "that week hasn't opened yet")
+    expect run_command("plan 1 rest").exit_code == 1
+    expect fence("--as ann").contains("Your sealed plan for week 1: sow beans c2\n")
+  })
+}
+
+test "whoever notices the deadline resolves the week, even with a late plan" with scenarios {
+  with_week_open(() => {
+    move_clock(24h)
+    expect run_command("--as bob plan 1 rest")
+      == refusal(3, "late: week 1 has closed, and you had no plan")
+
+    move_clock(-24h)
+    expect fence("").contains("Week 2 of 12")
+  })
+}
+
+test "another user can't see or replace a plan" with scenarios {
+  with_week_open(() => {
+    not_yours = refusal(1, "that plot belongs to another user")
+    expect as_stranger("--as ann") == not_yours and as_stranger("--as ann plan 1 rest") == not_yours
+    expect as_stranger("plan 1 rest") == refusal(1, "you have no plot here")
+    expect as_stranger("").stdout.contains("Waiting for bob")
+      and not as_stranger("").stdout.contains("sow")
+  })
 }

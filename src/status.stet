@@ -1,0 +1,65 @@
+// How things stand: the weather, the deadline and who has filed.
+import zone { Zone }
+import ./notation
+import ./roster { Seat }
+import ./season { Season }
+import ./show { season_weeks }
+import ./weather { Weather }
+
+table forecast(weather: Weather) -> Str {
+  :fair => "fair"
+  :hot  => "hot, so only watered or shaded beds will grow"
+  :wet  => "wet, so more weeds will sprout"
+}
+
+fn time_left(left: Duration) -> Text {
+  minutes = left.seconds() / 60
+  if minutes == 0 { "{left.seconds()}s" } else { "{minutes / 60}h {minutes % 60}m" }
+}
+
+test time_left {
+  59s            => "59s"
+  49h + 5m + 59s => "49h 5m"
+}
+
+fn deadline_text(deadline: Moment, now: Moment, here: Zone) -> Text {
+  local = here.to_local(deadline)
+  clock = "{local.time}".first_bytes(5)
+  "{local.date} {clock} {here.offset_at(deadline).name} (in {time_left(deadline - now)})"
+}
+
+pub fn waiting_for(game: Season) -> Text {
+  var names = List<Text>()
+  for plot, gardener in game.gardeners {
+    if not game.has_filed(plot) { names.push(gardener.name) }
+  }
+
+  "Waiting for {names.join(", ")}.\n"
+}
+
+pub fn lobby(game: Season) -> Text {
+  names = if game.gardeners.is_empty() { "nobody yet" } else { game.names().join(", ") }
+  "The season hasn't started. From west to east: {names}.\n"
+    + "Take a plot with `fence join NAME`, and when everyone has one, run `fence start`.\n"
+}
+
+pub fn open_week(game: Season, deadline: Moment, now: Moment, here: Zone) -> Text {
+  week = game.next_week()
+  next = if week < season_weeks {
+    "Next week will be {game.sky(week + 1).weather.name}"
+  } else {
+    "Then comes the show"
+  }
+
+  "Week {week} of {season_weeks} is {forecast(game.sky(week).weather)}. {next}.\n"
+    + "It closes when everyone has filed, or at {deadline_text(deadline, now, here)}.\n"
+    + waiting_for(game)
+}
+
+pub fn own_plan(game: Season, seat: Seat) -> Text {
+  week = game.next_week()
+  plan = game.own_plan(seat, week)
+    else return "You have no plan yet. File one with `fence plan {week} JOB...`.\n"
+
+  "Your sealed plan for week {week}: {notation.plan_text(plan, game.names())}\n"
+}
