@@ -34,6 +34,9 @@ pub table pollen_bonus(own: Bool, neighbor: Bool) -> Size {
   true  | true  => 3
 }
 
+// Flowers bloom from the week after they first grow.
+pub fn blooms_left(flowers: Plant) -> Int { weeks_in_bloom + 1 - max(flowers.age, 1) }
+
 pub type Progress = bare | waiting | choked | parched | grew(gain: Size) | faded
 
 fn progress_of(bed: Bed, conditions: Conditions) -> Progress {

@@ -3,8 +3,12 @@ import cli
 import io
 import settings
 import system
+import terminal
 import unix { Process }
 import zone
+import ./account
+import ./garden { Plot }
+import ./map
 import ./notation
 import ./plans
 import ./roster { Gardener, Name, Seat }
@@ -25,7 +29,8 @@ type Command =
   | join(name: Name)                    // take a plot
   | start                               // open the first week, once everyone has joined
   | plan(week: WeekNumber, job: Words)  // file your plan for a week, or replace it
-  | status                              // show how things stand (the default)
+  | status                              // show the map, the weather and who has filed (the default)
+  | account(week: WeekNumber?)          // show what happened in a week, by default the latest
 
 type WeekNumber = Int where 1 <= it <= season_weeks
 type Words = List<Text> where it.size > 0
@@ -106,20 +111,43 @@ fn file_plan(folder: Path, name: Text?, week: WeekNumber, text: Str) -> Text {
     return "Week {week} has closed, and that's the plan that counted.\n"
   }
 
-  if week < game.next_week() { return "You filed last, so week {week} has resolved.\n" }
+  if week < game.next_week() { return "You filed last. " + news(visit, week, name) }
   status.own_plan(game, my_seat(game, name)) + status.waiting_for(game)
+}
+
+fn map_of(game: Season, plots: [Plot]) -> Text {
+  map.draw(plots, game.names(), terminal.palette(:output))
 }
 
 fn overview(visit: Visit, name: Text?) -> Text {
   game = visit.game
   if not game.has_started() { return status.lobby(game) }
-  deadline = game.deadline else return "The season is over.\n"
+  deadline = game.deadline else return map_of(game, game.plots) + "\nThe season is over.\n"
 
   // The deadline is printed with its zone's name, so it's still right in UTC.
   here = zone.local(system.time_zone()) catch zone.UnknownZone(_) { zone.Zone.new_utc() }
-  text = status.open_week(game, deadline, visit.now, here)
+  text = map_of(game, game.plots) + "\n" + status.open_week(game, deadline, visit.now, here)
   seat = my_seat(game, name) catch :not_joined | :which_one { return text }
   text + status.own_plan(game, seat)
+}
+
+// What a gardener reads when a week has just resolved.
+fn news(visit: Visit, week: Int, name: Text?) -> Text {
+  account.of_week(visit.game, week) + "\n" + overview(visit, name)
+}
+
+type Unresolved {}
+
+Unresolved is Shown {
+  fn text(self) -> Text { "there's no account until the week has resolved" }
+}
+
+fn past_week(game: Season, chosen: WeekNumber?) -> Text {
+  week = chosen else game.weeks.size
+  if not (1 <= week <= game.weeks.size) { fail Unresolved {} }
+
+  plots = game.weeks[week - 1].reports.map(report => report.plot())
+  account.of_week(game, week) + "\n" + map_of(game, plots)
 }
 
 fn run(options: Options, folder: Path) -> Text {
@@ -130,6 +158,7 @@ fn run(options: Options, folder: Path) -> Text {
     :start => start(folder, name)
     :plan(week, jobs) => file_plan(folder, name, week, jobs.join(" "))
     :status => overview(shed.look(folder), name)
+    :account(week) => past_week(shed.look(folder).game, week)
   }
 }
 
@@ -152,7 +181,8 @@ fn main() -> u8 {
 
   output = run(options, folder) catch failure {
     return match failure {
-      season.Refusal(_) | roster.NoSeat(_) | plans.Problem(_) => complain(:refused, "{failure}")
+      season.Refusal(_) | roster.NoSeat(_) | plans.Problem(_) | Unresolved(_) =>
+        complain(:refused, "{failure}")
       notation.Misreading(_) => complain(:misused, "{failure}")
       Late(_) => complain(:late, "{failure}")
       shed.Trouble(_) | io.Error(_) => complain(:trouble, "{failure}")

@@ -89,7 +89,7 @@ test "a plan can be replaced until the last one is filed" with scenarios {
   with_week_open(() => {
     expect fence("plan 1 Sow tomato a1 hoe b --as ann")
       == "Your sealed plan for week 1: sow tomato a1, hoe b\nWaiting for bob.\n"
-    expect fence("--as bob plan 1 rest").starts_with("You filed last, so week 1 has resolved.")
+    expect fence("--as bob plan 1 rest").starts_with("You filed last. Week 1 was fair.")
     expect run_command("--as ann plan 1 hoe a")
       == refusal(3, "late: week 1 has closed, and your earlier plan counted: sow tomato a1, hoe b")
     expect fence("--as bob plan 1 rest") == "Week 1 has closed, and that's the plan that counted.\n"
@@ -127,5 +127,37 @@ test "another user can't see or replace a plan" with scenarios {
     expect as_stranger("plan 1 rest") == refusal(1, "you have no plot here")
     expect as_stranger("").stdout.contains("Waiting for bob")
       and not as_stranger("").stdout.contains("sow")
+  })
+}
+
+test "the account tells each gardener what their neighbor did to them" with scenarios {
+  with_lobby(() => {
+    _ = fence("start")
+    expect run_command("account").exit_code == 1
+    _ = fence("--as ann plan 1 sow beans c1, sow flowers c3, sow lettuce b1")
+    _ = fence("--as bob plan 1 sow tomato a1, sow pumpkin a2")
+    _ = fence("--as ann plan 2 water b, water c")
+    _ = fence("--as bob plan 2 water a, pay ann 2 if flowers c3, pay ann 3 unless beans c1")
+    expect fence("account") == fence("account 2") and run_command("account 3").exit_code == 1
+    expect fence("account").starts_with("""
+      Week 2 was wet.
+
+      ann: water b, water c
+        b1 lettuce: +4, now 6 and ripe, in the shade of own beans
+        c1 beans: +2, now 4
+        weeds will choke c1, c2, c3
+        weeds blew into a2, a3
+        got 2 coins from bob
+        ended the week with 12 coins
+
+      bob: water a, pay ann 2 if flowers c3, pay ann 3 unless beans c1
+        a1 tomato: +1, now 5, in the shade of ann's beans
+        a2 pumpkin: +4, now 6 lb, with pollen from ann's flowers
+        weeds will choke c1, c2, c3
+        weeds blew into a2, a3
+        paid ann 2 coins
+        kept 3 coins, as ann didn't meet the terms
+        ended the week with 8 coins
+      """)
   })
 }

@@ -1,0 +1,134 @@
+// The weekly account: what everyone planned, and what it did to each plot.
+import ./deals { Payment }
+import ./garden { Crop, Reach, Spot }
+import ./growth { BedWeek }
+import ./notation
+import ./season { Season }
+import ./week { Report }
+
+fn coins(amount: Int) -> Text { amount.with_noun("coin", "coins") }
+
+fn amount_text(crop: Crop, amount: Int) -> Text {
+  if crop == :pumpkin { "{amount} lb" } else { "{amount}" }
+}
+
+// Names the plots that something came from, as in "own and bob's".
+fn whose(reach: Reach, neighbor: Str) -> Text {
+  if not reach.neighbor {
+    "own"
+  } else if reach.own {
+    "own and {neighbor}'s"
+  } else {
+    "{neighbor}'s"
+  }
+}
+
+fn growth_news(bed: BedWeek, crop: Crop, gain: Size, neighbor: Str) -> Text? {
+  plant = bed.after.plant else panic("a plant that grew is still in its bed")
+  if crop == :flowers {
+    return if plant.age == 1 { "came into bloom" } else { none }
+  }
+
+  var news = "+{gain}, now {amount_text(crop, plant.worth)}"
+  if plant.is_ripe() { news.add(" and ripe") }
+  if bed.conditions.shade.is_felt() {
+    news.add(", in the shade of {whose(bed.conditions.shade, neighbor)} beans")
+  } else if crop.needs_pollen and bed.conditions.pollen.is_felt() {
+    news.add(", with pollen from {whose(bed.conditions.pollen, neighbor)} flowers")
+  }
+
+  news
+}
+
+fn plant_news(bed: BedWeek, crop: Crop, neighbor: Str) -> Text? {
+  match bed.progress {
+    :bare => none
+    :waiting => "ready to pick"
+    :choked => "choked by weeds"
+    :parched => "too dry to grow"
+    :faded => "finished blooming"
+    :grew(gain) => growth_news(bed, crop, gain, neighbor)
+  }
+}
+
+fn weed_news(bed: BedWeek, neighbor: Str) -> Text? {
+  if bed.after.weeds == bed.before.weeds { return none }
+  match bed.after.weeds {
+    :clear => none
+    :sprouting if bed.conditions.weed_seed.is_felt() =>
+      "spread from {whose(bed.conditions.weed_seed, neighbor)} beds to"
+    :sprouting => "blew into"
+    :choking => "will choke"
+    :seeding => "went to seed in"
+  }
+}
+
+// Only a bed on a fence feels a neighbor, and only the one behind that fence.
+fn neighbor_at(spot: Spot, plot: Size, names: [Text]) -> Str {
+  side = if spot.column == :a {
+    garden.west_of(plot, names.size)
+  } else {
+    garden.east_of(plot, names.size)
+  }
+
+  names[side]
+}
+
+fn bed_lines(report: Report, plot: Size, names: [Text]) -> List<Text> {
+  var lines = List<Text>(), weeds = Map<Text, List<Text>>()
+  for spot in Spot.all {
+    bed = report.beds[Int(spot)]
+    neighbor = neighbor_at(spot, plot, names)
+    if bed.before.plant is some(plant) and plant_news(bed, plant.crop, neighbor) is some(news) {
+      lines.push("{spot.name} {plant.crop.name}: {news}")
+    }
+
+    if weed_news(bed, neighbor) is some(news) { weeds.get_or_insert(news, []).push(spot.name) }
+  }
+
+  lines + weeds.map((news, spots) => "weeds {news} {spots.join(", ")}")
+}
+
+fn payment_line(payment: Payment, report: Report, names: [Text]) -> Text {
+  payee = names[payment.to]
+  if report.paid.has(payment) { return "paid {payee} {coins(payment.coins)}" }
+  "kept {coins(payment.coins)}, as {payee} didn't meet the terms"
+}
+
+fn money_lines(reports: [Report], plot: Size, names: [Text]) -> List<Text> {
+  report = reports[plot]
+  var lines = report.pickings.map(picking => {
+    "sold the {picking.crop.name} from {picking.spot.name} for {coins(picking.coins)}"
+  })
+
+  if report.plan is some(plan) {
+    for payment in plan.payments { lines.push(payment_line(payment, report, names)) }
+  }
+
+  for payer, theirs in reports {
+    for payment in theirs.paid {
+      if payment.to == plot { lines.push("got {coins(payment.coins)} from {names[payer]}") }
+    }
+  }
+
+  lines
+}
+
+pub fn of_week(game: Season, week: Int) -> Text {
+  require 1 <= week <= game.weeks.size
+
+  names = game.names()
+  reports = game.weeks[week - 1].reports
+  var text = "Week {week} was {game.sky(week).weather.name}.\n"
+  for plot, report in reports {
+    plan = report.plan.map(filed => notation.plan_text(filed, names)) else "filed no plan"
+    text.add("\n{names[plot]}: {plan}\n")
+    for line in bed_lines(report, plot, names) + money_lines(reports, plot, names) {
+      text.add("  {line}\n")
+    }
+
+    text.add("  ended the week with {coins(report.coins)}\n")
+  }
+
+  text
+}
