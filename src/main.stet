@@ -17,6 +17,14 @@ import ./shed { Visit }
 import ./show { season_weeks }
 import ./status
 
+// No command replaces the season with one that has lost or altered a resolved week.
+claim before shed.save(_, now) inside shed.visit, shed.create {
+  (last shed.load returned was and season.keeps_history(was, now))
+    or last io.Folder.exists(_, _) returned false
+}
+
+claim never uses files except [files.read, shed.visit, shed.create]
+
 // Over the Garden Fence, a gardening game for neighbors who share a folder.
 data Options {
   folder: cli.File?,  // the shared folder, if it isn't $FENCE_FOLDER or the current one

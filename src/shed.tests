@@ -1,0 +1,98 @@
+// These tests crash and race the real main, on a simulated machine.
+//
+// They leave out jumps of the clock, which no program could tell from a deadline that really
+// passed.
+import sim
+import tasks
+import server/scenarios {
+  check_all_or_nothing, check_concurrent, move_clock, power_loss, run_command,
+}
+import ./main
+
+fn run_all(commands: [Str]) {
+  for command in commands { expect run_command(command).exit_code == 0 }
+}
+
+// Only Cat has yet to file for week 1.
+fn with_one_to_file(scene: fn()) {
+  scenarios.run(main.main, autostart: false, () => {
+    run_all(["new --seed 1", "join ann", "join bob", "join cat", "start"])
+    run_all(["--as ann plan 1 sow beans c2", "--as bob plan 1 sow tomato a2, pay ann 3"])
+    scene()
+  })
+}
+
+const replacement = "--as ann plan 1 sow flowers c2, pay bob 1"
+const last_plan = "--as cat plan 1 sow pumpkin a1"
+
+test "whatever fails, the last plan resolves the week or isn't filed" with scenarios {
+  with_one_to_file(() => check_all_or_nothing(last_plan, reads: ["account 1", "account 2"]))
+}
+
+test "whatever fails, a replacement counts whole or not at all" with scenarios {
+  with_one_to_file(() => {
+    result = simulate(except: [:clock_jump], () => run_command(replacement))
+    power_loss()
+    run_all([last_plan])
+
+    account = run_command("account").stdout
+    expect account.contains("ann: sow flowers c2, pay bob 1\n")
+      or (result.exit_code != 0 and account.contains("ann: sow beans c2\n"))
+  })
+}
+
+test "a week that anyone has seen resolved stays so, after a crash and a power cut" with scenarios {
+  with_one_to_file(() => {
+    _ = simulate(except: [:clock_jump], () => run_command(last_plan))
+    seen = run_command("account 1")
+    power_loss()
+    expect run_command("account 1") == seen
+  })
+}
+
+test "whatever fails, a deadline that several notice resolves the week once" with scenarios {
+  with_one_to_file(() => {
+    move_clock(25h)
+    results = simulate(except: [:clock_jump], () => tasks.map_index(3, _ => run_command("account")))
+
+    account = run_command("account").stdout
+    expect account.starts_with("Week 1 ") and account.contains("ann, 13 coins")
+    expect results.all(result => result.exit_code != 0 or result.stdout == account)
+  })
+}
+
+test "a replacement that races the last plan counts, or is reported as late" with scenarios {
+  with_one_to_file(() => {
+    commands: [Str] = [replacement, last_plan, "--as bob plan 1 hoe a"]
+    results = simulate(only: [], () => tasks.map(commands, command => run_command(command)))
+
+    account = run_command("account").stdout
+    expect account.starts_with("Week 1 ") and results[1].exit_code == 0
+    expect results[0].exit_code
+      == if account.contains("ann: sow flowers c2, pay bob 1\n") { 0 } else { 3 }
+    expect results[2].exit_code == if account.contains("bob: hoe a\n") { 0 } else { 3 }
+  })
+}
+
+test "a replacement that's paused while the deadline passes counts, or is reported as late"
+    with scenarios {
+  with_one_to_file(() => {
+    operation = each(1..=40)
+    (result, noticed) = sim.pause_at_file_operation(
+      operation,
+      48h,
+      () => run_command(replacement),
+      _ => {
+        move_clock(25h)
+        run_command("account")
+      },
+    )
+
+    if operation == 40 { expect noticed is none }  // So no operation was left out.
+    if noticed is none { move_clock(25h) }
+
+    account = run_command("account").stdout
+    expect result.exit_code == if account.contains("ann: sow beans c2\n") { 3 } else { 0 }
+    if noticed is some(seen) { expect seen.exit_code == 4 or seen.stdout == account }
+  })
+}
