@@ -1,9 +1,11 @@
 // The weekly account: what everyone planned, and what it did to each plot.
+import unicode
 import ./deals { Payment }
 import ./garden { Crop, Reach, Spot }
 import ./growth { BedWeek }
 import ./notation
 import ./season { Season }
+import ./show { Entry }
 import ./week { Report }
 
 fn coins(amount: Int) -> Text { amount.with_noun("coin", "coins") }
@@ -131,4 +133,30 @@ pub fn of_week(game: Season, week: Int) -> Text {
   }
 
   text
+}
+
+fn prizes(entry: Entry) -> Text {
+  var won = List<Text>()
+  if entry.has_rosette() { won.push("rosette +{show.rosette_coins}") }
+  if entry.is_best_in_show { won.push("best in show +{show.best_in_show_coins}") }
+  won.join(", ")
+}
+
+pub fn of_show(game: Season) -> Text {
+  entries = show.judge(game.plots)
+  var rows: List<List<Text>> = [["", "", "score", "purse", "last crops", "pumpkin"]]
+  for entry in entries {
+    rows.push([
+      "{entry.place(entries)}.",
+      game.gardeners[entry.plot].name,
+      "{entry.score()}",
+      "{entry.purse}",
+      "{entry.last_crops}",
+      "{entry.pounds} lb",
+      prizes(entry),
+    ])
+  }
+
+  "The season is over, and the judges of the village show have decided.\n\n"
+    + unicode.format_table(rows, [:right, :left, :right, :right, :right, :right])
 }

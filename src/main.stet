@@ -130,7 +130,7 @@ fn map_of(game: Season, plots: [Plot]) -> Text {
 fn overview(visit: Visit, name: Text?) -> Text {
   game = visit.game
   if not game.has_started() { return status.lobby(game) }
-  deadline = game.deadline else return map_of(game, game.plots) + "\nThe season is over.\n"
+  deadline = game.deadline else return map_of(game, game.plots) + "\n" + account.of_show(game)
 
   // The deadline is printed with its zone's name, so it's still right in UTC.
   here = zone.local(system.time_zone()) catch zone.UnknownZone(_) { zone.Zone.new_utc() }

@@ -161,3 +161,16 @@ test "the account tells each gardener what their neighbor did to them" with scen
       """)
   })
 }
+
+test "the season ends with the show" with scenarios {
+  with_week_open(() => {
+    _ = fence("--as bob plan 1 sow pumpkin b1")
+    move_clock(11 * 24h)
+    expect fence("").lines().last_items(3) == [
+      "         score  purse  last crops  pumpkin",
+      "1.  bob     30     10           0    10 lb  best in show +10",
+      "2.  ann     10     10           0     0 lb",
+    ]
+    expect run_command("--as ann plan 12 rest").exit_code == 3
+  })
+}
