@@ -12,7 +12,7 @@ import ./map
 import ./notation
 import ./plans
 import ./roster { Gardener, Name, Seat }
-import ./season { Round, Season }
+import ./season { Remark, Round, Season }
 import ./shed { Visit }
 import ./show { season_weeks }
 import ./status
@@ -37,11 +37,13 @@ type Command =
   | join(name: Name)                    // take a plot
   | start                               // open the first week, once everyone has joined
   | plan(week: WeekNumber, job: Words)  // file your plan for a week, or replace it
+  | say(word: Remarks)                  // tell your neighbors something
   | status                              // show the map, the weather and who has filed (the default)
   | account(week: WeekNumber?)          // show what happened in a week, by default the latest
 
 type WeekNumber = Int where 1 <= it <= season_weeks
 type Words = List<Text> where it.size > 0
+type Remarks = List<Remark> where it.size > 0
 
 data Setup {
   round: Round = 24h,  // how long each week stays open
@@ -127,21 +129,37 @@ fn map_of(game: Season, plots: [Plot]) -> Text {
   map.draw(plots, game.names(), terminal.palette(:output))
 }
 
-fn overview(visit: Visit, name: Text?) -> Text {
-  game = visit.game
-  if not game.has_started() { return status.lobby(game) }
-  deadline = game.deadline else return map_of(game, game.plots) + "\n" + account.of_show(game)
-
+fn week_ahead(visit: Visit, deadline: Moment, name: Text?) -> Text {
   // The deadline is printed with its zone's name, so it's still right in UTC.
   here = zone.local(system.time_zone()) catch zone.UnknownZone(_) { zone.Zone.new_utc() }
-  text = map_of(game, game.plots) + "\n" + status.open_week(game, deadline, visit.now, here)
-  seat = my_seat(game, name) catch :not_joined | :which_one { return text }
-  text + status.own_plan(game, seat)
+  text = status.open_week(visit.game, deadline, visit.now, here)
+  seat = my_seat(visit.game, name) catch :not_joined | :which_one { return text }
+  text + status.own_plan(visit.game, seat)
+}
+
+fn overview(visit: Visit, name: Text?) -> Text {
+  game = visit.game
+  talk = status.talk(game, game.next_week())
+  if not game.has_started() { return status.lobby(game) + talk }
+
+  outlook = if game.deadline is some(end) {
+    week_ahead(visit, end, name)
+  } else {
+    account.of_show(game)
+  }
+
+  map_of(game, game.plots) + "\n" + outlook + talk
+}
+
+fn say(folder: Path, name: Text?, words: Remarks) -> Text {
+  remark = Remark(words.join(" "))
+  game = shed.visit(folder, (edit game, _) => game.say(my_seat(game, name), remark)).game
+  status.talk(game, game.next_week()).trim_start()
 }
 
 // What a gardener reads when a week has just resolved.
 fn news(visit: Visit, week: Int, name: Text?) -> Text {
-  account.of_week(visit.game, week) + "\n" + overview(visit, name)
+  account.of_week(visit.game, week) + status.talk(visit.game, week) + "\n" + overview(visit, name)
 }
 
 type Unresolved {}
@@ -155,7 +173,7 @@ fn past_week(game: Season, chosen: WeekNumber?) -> Text {
   if not (1 <= week <= game.weeks.size) { fail Unresolved {} }
 
   plots = game.weeks[week - 1].reports.map(report => report.plot())
-  account.of_week(game, week) + "\n" + map_of(game, plots)
+  account.of_week(game, week) + status.talk(game, week) + "\n" + map_of(game, plots)
 }
 
 fn run(options: Options, folder: Path) -> Text {
@@ -165,6 +183,7 @@ fn run(options: Options, folder: Path) -> Text {
     :join(new_name) => join(folder, new_name)
     :start => start(folder, name)
     :plan(week, jobs) => file_plan(folder, name, week, jobs.join(" "))
+    :say(words) => say(folder, name, words)
     :status => overview(shed.look(folder), name)
     :account(week) => past_week(shed.look(folder).game, week)
   }

@@ -174,3 +174,16 @@ test "the season ends with the show" with scenarios {
     expect run_command("--as ann plan 12 rest").exit_code == 3
   })
 }
+
+test "what's said over the fence is shown that week, and then in its account" with scenarios {
+  with_week_open(() => {
+    talk = "Said over the fence in week 1:\n  ann: 3 coins for flowers?\n  bob: Deal\n"
+    _ = fence("--as ann say 3 coins for flowers?")
+    expect fence("--as bob say Deal") == talk and fence("").ends_with(talk)
+    expect run_command("--as bob say \u{1b}[2J").exit_code == 2
+    expect as_stranger("--as bob say No").exit_code == 1
+
+    expect fence("--as bob plan 1 rest").contains(talk) and fence("account").contains(talk)
+    expect not fence("").contains("Deal")
+  })
+}

@@ -15,12 +15,21 @@ pub type Round = Duration where 1s <= it <= 365 * 24h, "has to be from a second 
 // A week that has resolved, with a report for each plot.
 pub data Week { closed: Moment, reports: List<Report> }
 
+// Something said over the fence. It goes to other people's terminals, so it can't control them.
+pub type Remark = Text where is_printable(it), "has to be one line of text"
+pub data Notice { week: Int, plot: Size, remark: Remark }
+
+fn is_printable(text: Str) -> Bool {
+  not text.is_blank() and not text.char_list().any(c => c.is_unsafe_to_print() or c is '\n' | '\t')
+}
+
 pub type Season {
   pub readonly seed: Int,
   pub readonly round: Round,
   pub readonly gardeners: List<Gardener> = [],
   pub readonly plots: List<Plot> = [],
   pub readonly weeks: List<Week> = [],
+  pub readonly notices: List<Notice> = [],
   // The open week's. It's none before the season starts, and after it ends.
   pub readonly deadline: Moment? = none,
   // The open week's plans, by plot. This is private, which keeps them sealed.
@@ -110,6 +119,10 @@ pub fn Season.start(edit self, now: Moment) {
   if @gardeners.size < 2 { fail Refusal.too_few_gardeners }
 
   @deadline = now + @round
+}
+
+pub fn Season.say(edit self, seat: Seat, remark: Remark) {
+  @notices.push(Notice { week: @next_week(), plot: seat.plot, remark })
 }
 
 // The only place where a week resolves. The result depends on the plots, the plans and the sky, and

@@ -90,3 +90,11 @@ test "plans and their replacements can arrive in any order" (seed: Int) {
   for user in users { shuffled.send(user, 1, plans[user]) }
   expect shuffled == orderly
 }
+
+test is_printable {
+  "Flowers in a2? 🌼"  => true
+  " "                  => false
+  "ok\n  bob: I agree" => false
+  "ok\r  bob: I agree" => false
+  "\u{9b}2J"           => false
+}

@@ -2,7 +2,7 @@
 import zone { Zone }
 import ./notation
 import ./roster { Seat }
-import ./season { Season }
+import ./season { Notice, Season }
 import ./show { season_weeks }
 import ./weather { Weather }
 
@@ -62,4 +62,17 @@ pub fn own_plan(game: Season, seat: Seat) -> Text {
     else return "You have no plan yet. File one with `fence plan {week} JOB...`.\n"
 
   "Your sealed plan for week {week}: {notation.plan_text(plan, game.names())}\n"
+}
+
+pub fn notice_line(game: Season, notice: Notice) -> Text {
+  "  {game.gardeners[notice.plot].name}: {notice.remark}\n"
+}
+
+// Lists what was said in a week, after a blank line.
+pub fn talk(game: Season, week: Int) -> Text {
+  notices = game.notices.filter(notice => notice.week == week)
+  if notices.is_empty() { return "" }
+
+  occasion = if week > season_weeks { "after the show" } else { "in week {week}" }
+  "\nSaid over the fence {occasion}:\n" + notices.map(notice => notice_line(game, notice)).join("")
 }
