@@ -1,4 +1,4 @@
-// The command line. Each command makes one visit to the shared folder, and then prints.
+// The command line. A command visits the shared folder, and prints once it has left.
 import cli
 import io
 import settings
@@ -40,6 +40,7 @@ type Command =
   | say(word: Remarks)                  // tell your neighbors something
   | status                              // show the map, the weather and who has filed (the default)
   | account(week: WeekNumber?)          // show what happened in a week, by default the latest
+  | wait(week: WeekNumber?)             // listen until a week resolves, by default the open one
 
 type WeekNumber = Int where 1 <= it <= season_weeks
 type Words = List<Text> where it.size > 0
@@ -162,6 +163,26 @@ fn news(visit: Visit, week: Int, name: Text?) -> Text {
   account.of_week(visit.game, week) + status.talk(visit.game, week) + "\n" + overview(visit, name)
 }
 
+// With no week, it waits for whatever comes next: the season's start or the open week's end.
+fn wait(folder: Path, name: Text?, chosen: WeekNumber?) -> Text {
+  first = shed.look(folder).game
+  if name is not none { _ = my_seat(first, name) }
+
+  awaits_start = chosen is none and not first.has_started()
+  week = chosen else min(first.next_week(), season_weeks)
+  var heard = first.notices.size
+  visit = shed.watch(folder, game => {
+    for index in heard..game.notices.size {
+      Console.print(status.notice_line(game, game.notices[index]).trim())
+    }
+
+    heard = game.notices.size
+    if awaits_start { game.has_started() } else { week < game.next_week() }
+  })
+
+  if awaits_start { overview(visit, name) } else { news(visit, week, name) }
+}
+
 type Unresolved {}
 
 Unresolved is Shown {
@@ -184,6 +205,7 @@ fn run(options: Options, folder: Path) -> Text {
     :start => start(folder, name)
     :plan(week, jobs) => file_plan(folder, name, week, jobs.join(" "))
     :say(words) => say(folder, name, words)
+    :wait(week) => wait(folder, name, week)
     :status => overview(shed.look(folder), name)
     :account(week) => past_week(shed.look(folder).game, week)
   }

@@ -1,7 +1,7 @@
 // These tests run the real main on a simulated machine.
 import server/scenarios {
   CommandResult, check_all_or_nothing, check_concurrent, move_clock, read_file_bytes, run_command,
-  write_file,
+  start_command, write_file,
 }
 
 // Runs a command that has to succeed, and returns what it printed.
@@ -185,5 +185,34 @@ test "what's said over the fence is shown that week, and then in its account" wi
 
     expect fence("--as bob plan 1 rest").contains(talk) and fence("account").contains(talk)
     expect not fence("").contains("Deal")
+  })
+}
+
+test "someone who waits hears the talk, and gets the account when the last plan is filed"
+    with scenarios {
+  with_week_open(() => {
+    waiter = start_command("--as ann wait")
+    expect waiter.wait_for_exit(1s) is none
+    _ = fence("--as bob say Nearly done")
+    expect waiter.wait_for_exit(1s) is none and waiter.stdout() == "bob: Nearly done\n"
+
+    _ = fence("--as bob plan 1 rest")
+    expect waiter.wait_for_exit(1s) == 0 and waiter.stdout().contains("Week 1 was fair.")
+    expect fence("wait 1").starts_with("Week 1 was fair.")
+  })
+}
+
+test "those who wait see the season start, and resolve the week at its deadline" with scenarios {
+  scenarios.run(main, autostart: false, () => {
+    for command in ["new --round 100s", "join ann", "join bob"] { _ = fence(command) }
+    early = start_command("wait")
+    expect early.wait_for_exit(1s) is none
+    _ = fence("start")
+    expect early.wait_for_exit(1s) == 0 and early.stdout().contains("Week 1 of 12")
+
+    waiters = [start_command("wait"), start_command("wait")]
+    expect waiters[0].wait_for_exit(98s) is none
+    expect waiters.all(waiter => waiter.wait_for_exit(3s) == 0)
+    expect waiters.all(waiter => waiter.stdout().contains("Week 2 of 12"))
   })
 }

@@ -4,8 +4,10 @@
 // Whoever may write to the folder may play. Other players can plant links there, so every name goes
 // through an `io.Folder`, which follows none.
 import file_details
+import file_watch
 import io
 import sha256
+import tasks
 import unix { Process }
 import ./season { Season }
 
@@ -124,3 +126,35 @@ pub fn visit<E>(path: Path, change: fn(edit Season, Moment) fails E) -> Visit {
 pub fn look(path: Path) -> Visit {
   visit(path, (edit _, _) => {})
 }
+
+// The kernel doesn't report what other machines write to a mounted folder, or a clock that's set.
+const longest_nap = 30s
+
+// Looks at the season whenever it changes or a deadline passes, until `is_done` returns true. It
+// holds no lock in between.
+pub fn watch(path: Path, is_done: fn(Season) -> Bool) -> Visit {
+  // This starts before the first look, so that no change can fall between the two.
+  var changes = file_watch.watch_tree_filtered(
+    path,
+    [],
+    is_ignored,
+  ) catch io.Error { reason: :missing, .. } {
+    fail Trouble.no_season
+  }
+
+  loop {
+    seen = look(path) catch Trouble.busy { continue }
+    if is_done(seen.game) { return seen }
+
+    nap = if seen.game.deadline is some(end) {
+      min(end - seen.now, longest_nap)
+    } else {
+      longest_nap
+    }
+
+    _ = tasks.limit_waits(nap, () => changes.next_skipping(is_ignored))
+  }
+}
+
+// Every look opens the lock, and would otherwise wake all who are watching.
+fn is_ignored(name: [u8], _is_folder: Bool) -> Bool { name != season_name.bytes }
