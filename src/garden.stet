@@ -20,8 +20,8 @@ pub type Column = a | b | c
 // `ripens_at` is in weeks of growth. `in_sun` and `in_shade` are what one such week adds to a
 // plant's worth, which is in coins, or for a pumpkin in pounds.
 pub table Crop | ripens_at: Int? | in_sun: Size | in_shade: Size | needs_pollen: Bool {
-  lettuce      | 2               | 2            | 4              | false
-  beans        | 3               | 2            | 1              | true
+  lettuce      | 2               | 2            | 5              | false
+  beans        | 3               | 4            | 2              | true
   tomato       | 3               | 4            | 1              | true
   pumpkin      | none            | 2            | 0              | true
   flowers      | none            | 0            | 0              | false

@@ -143,8 +143,8 @@ test "the account tells each gardener what their neighbor did to them" with scen
       Week 2 was wet.
 
       ann: water b, water c
-        b1 lettuce: +4, now 6 and ripe, in the shade of own beans
-        c1 beans: +2, now 4
+        b1 lettuce: +5, now 7 and ripe, in the shade of own beans
+        c1 beans: +4, now 8
         weeds will choke c1, c2, c3
         weeds blew into a2, a3
         got 2 coins from bob

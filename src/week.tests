@@ -92,8 +92,8 @@ fn Strip.grown(self, x: Int, y: Int, sky: Sky, is_watered: Bool) -> Cell {
 
   var cell = copy @columns[x][y]
   (ripe, sun, shade) = match cell.crop {
-    "lettuce" => (2, 2, 4)
-    "beans" => (3, 2 + own + other, 1)
+    "lettuce" => (2, 2, 5)
+    "beans" => (3, 4 + own + other, 2)
     "tomato" => (3, 4 + own + other, 1)
     "pumpkin" => (99, 2 + own + other, 0)
     "flowers" => (99, 0, 0)
