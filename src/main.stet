@@ -41,6 +41,7 @@ type Command =
   | status                              // show the map, the weather and who has filed (the default)
   | account(week: WeekNumber?)          // show what happened in a week, by default the latest
   | wait(week: WeekNumber?)             // listen until a week resolves, by default the open one
+  | rules                               // explain how to play
 
 type WeekNumber = Int where 1 <= it <= season_weeks
 type Words = List<Text> where it.size > 0
@@ -56,6 +57,8 @@ Options is cli.Cli {
 }
 
 Setup is cli.Cli { round as "--round TIME" }
+
+const rules: Str = embed "../RULES.txt"
 
 fn begin_season(folder: Path, setup: Setup) -> Text {
   seed = setup.seed else Random.below(1_000_000)
@@ -206,6 +209,7 @@ fn run(options: Options, folder: Path) -> Text {
     :plan(week, jobs) => file_plan(folder, name, week, jobs.join(" "))
     :say(words) => say(folder, name, words)
     :wait(week) => wait(folder, name, week)
+    :rules => rules
     :status => overview(shed.look(folder), name)
     :account(week) => past_week(shed.look(folder).game, week)
   }

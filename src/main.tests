@@ -216,3 +216,16 @@ test "those who wait see the season start, and resolve the week at its deadline"
     expect waiters.all(waiter => waiter.stdout().contains("Week 2 of 12"))
   })
 }
+
+test "the rules need no season, and their sample plans can be filed" with scenarios {
+  with_lobby(() => {
+    lines = fence("-f nowhere rules").lines().map(line => Text(line.trim()))
+    samples = lines.filter(line => line.starts_with("fence plan 1 ") or line.starts_with("pay "))
+    expect samples.size == 4
+
+    _ = fence("start")
+    for sample in samples {
+      _ = fence("--as ann plan 1 {sample.trim_prefix("fence plan 1 ")}")
+    }
+  })
+}

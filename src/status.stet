@@ -59,7 +59,7 @@ pub fn open_week(game: Season, deadline: Moment, now: Moment, here: Zone) -> Tex
 pub fn own_plan(game: Season, seat: Seat) -> Text {
   week = game.next_week()
   plan = game.own_plan(seat, week)
-    else return "You have no plan yet. File one with `fence plan {week} JOB...`.\n"
+    else return "You have no plan yet. File one with `fence plan {week} JOB...`, or see `fence rules`.\n"
 
   "Your sealed plan for week {week}: {notation.plan_text(plan, game.names())}\n"
 }

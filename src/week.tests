@@ -43,7 +43,7 @@ test purses {
   "pay bob 3 unless beans a2, sow beans a2", "rest"         => [7, 13]
 }
 
-// A model of README.md's rules. It lays the ring out as one strip of beds, three columns to a plot.
+// A model of RULES.txt. It lays the ring out as one strip of beds, three columns to a plot.
 data Cell { crop: Text = "", age: Int = 0, worth: Int = 0, weeds: Int = 0 }
 data Strip { columns: List<[Cell; 3]>, coins: List<Int> }
 
