@@ -76,10 +76,7 @@ fn join(folder: Path, name: Name) -> Text {
 
 fn start(folder: Path, name: Text?) -> Text {
   visit = shed.visit(folder, (edit game, now) => {
-    if not game.gardeners.any(gardener => gardener.user == Process.user()) {
-      fail roster.NoSeat.not_joined
-    }
-
+    _ = my_seat(game, name) catch :which_one {}  // Any of a user's plots will do.
     game.start(now)
   })
 

@@ -37,6 +37,7 @@ test "gardeners join until one of them starts the season" with scenarios {
     expect run_command("join Ann") == refusal(1, "another gardener has that name")
     expect run_command("join a,b").exit_code == 2
     expect as_stranger("start") == refusal(1, "you have no plot here")
+    expect run_command("--as dan start") == refusal(1, "no gardener has that name")
     expect fence("start").contains("Week 1")
     expect run_command("join cat") == refusal(1, "the season has already started")
   })
