@@ -18,3 +18,23 @@
 5. Nobody else sees or replaces my plan while the week is open.
 6. Paying a neighbor neither makes nor loses coins, and nobody ends up in debt.
 7. Nobody grows a prize pumpkin without a neighbor's flowers.
+
+## Other rules
+RULES.txt has the rules of play.
+- Plots run from west to east in the order of joining. Nobody joins after the start, and any
+  gardener may start the season once there are two.
+- A name is one word of letters, digits, - and _, and case doesn't tell two apart. A remark is one
+  line, with no control characters.
+- A week stays open for 24 hours, or for `--round`, which is from a second to a year.
+- A plan is late from the very moment of the deadline, by the clock as it's read once the command has
+  the lock. A clock that's set back doesn't reopen a week that has resolved.
+- Sending the very plan that counted in a closed week succeeds, and says so, so it's safe to repeat
+  a command that was cut off.
+- A gardener who files nothing does nothing that week. Their crops and weeds still grow.
+- Gardeners who tie share a place, and each gets the whole prize for best in show.
+- Anyone who can open the folder may look at the map and the accounts, without joining.
+- A command gives up if another holds the lock for 15 seconds, but `wait` keeps trying.
+- A folder holds one season. A sticky one, such as /tmp itself, is refused, since players couldn't
+  replace each other's saves there.
+- A season that's damaged, or was written under other rules, is refused and left as it is.
+- Deadlines are shown in local time, or in UTC if the time zone is unknown.
