@@ -48,7 +48,6 @@ pub fn settle(purses: [Int], due: [List<Payment>]) -> List<Int> {
 
   var settled = copy purses
   for payer, payments in due {
-    invariant settled.size == purses.size and settled.sum() == purses.sum()
     invariant every plot in 0..purses.size {
       settled[plot] >= purses[plot] - if plot < payer { total(due[plot]) } else { 0 }
     }

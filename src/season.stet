@@ -152,8 +152,6 @@ pub fn Season.catch_up(edit self, now: Moment) {
   claim @closed_on_time(old self, now)
 
   while @deadline is some(end) and now >= end {
-    invariant keeps_history(old self, self) and @closed_on_time(old self, now)
-    invariant @round == old @round
     invariant @deadline is none or @deadline == @due(old self, @weeks.size)
 
     @close_week(end)

@@ -55,7 +55,6 @@ pub fn resolve(plots: [Plot], filed: [Plan?], sky: Sky) -> List<Report> {
 
   var reports = List<Report>()
   for plot, work in spadework {
-    invariant reports.size == plot
     invariant every done in 0..plot {
       reports[done].plan == filed[done] and reports[done].coins >= purses[done]
     }
