@@ -1,11 +1,13 @@
 // Resolves everyone's plans at once. Each stage reads only what the stage before it left, so no
 // plot goes first.
-import arrays
 import ./deals { Payment }
 import ./garden { Plot, Spot }
 import ./growth { BedWeek }
 import ./plans { Picking, Plan }
 import ./weather { Sky }
+
+// One for each spot.
+pub type BedWeeks = List<BedWeek> where it.size == 9
 
 // What became of one plot in one week. `plan` is none if its gardener filed nothing, and `paid`
 // has those of its payments that fell due.
@@ -13,19 +15,21 @@ pub data Report {
   plan: Plan?,
   pickings: List<Picking>,
   paid: List<Payment>,
-  beds: [BedWeek; 9],
+  beds: BedWeeks,
   coins: Int,
 }
 
 pub fn Report.plot(self) -> Plot {
-  Plot { beds: arrays.map(@beds, bed => bed.after), coins: @coins }
+  var plot = Plot { coins: @coins }
+  for at, bed in @beds { plot.beds[at] = bed.after }
+  plot
 }
 
 pub spec fn Report.sales(self) -> Int { @pickings.sum(picking => picking.coins) }
 
-fn grow_plot(dug: [Plot], plot: Size, plan: Plan, sky: Sky) -> [BedWeek; 9] {
+fn grow_plot(dug: [Plot], plot: Size, plan: Plan, sky: Sky) -> BedWeeks {
   around = garden.surroundings(dug, plot)
-  arrays.map(Spot.all, spot => {
+  Spot.all.map(spot => {
     growth.grow(around.own.bed(spot), growth.conditions_at(around, spot, sky, plan.waters(spot)))
   })
 }
