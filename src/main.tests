@@ -131,6 +131,83 @@ test "another user can't see or replace a plan" with scenarios {
   })
 }
 
+// Each command, with the arguments that might be turned on a plan of Ann's for week 2.
+const probes: List<Text> = [
+  "new",
+  "join eve",
+  "start",
+  "say Hello",
+  "status",
+  "rules",
+  "account",
+  "account 1",
+  "account 2",
+  "wait",
+  "wait 1",
+  "wait 2",
+  "plan 1 hoe a",
+  "plan 3 rest",
+  "plan 2 rest",
+  "plan 2 pick c2",
+  "plan 2 sow flowers c2",
+  "plan 2 pay ann 11",
+  "plan 2 pay ann 1 if flowers c2",
+]
+
+// Lists all that another user is told by each probe. Every probe begins from the same season.
+fn told_by_probes(saved: [u8], name: Str) -> List<CommandResult> {
+  var told = List<CommandResult>()
+  for probe in probes {
+    write_file("season", saved)
+    command = start_command("{name} {probe}", program: "stranger")
+
+    // Someone who's waiting wakes at each remark.
+    if command.wait_for_exit(10ms) is none {
+      _ = fence("--as ann say Hello")
+      if command.wait_for_exit(1s) is none { command.signal(:kill) }
+    }
+
+    exit_code = command.wait_for_exit(1s) else panic("it has ended or been killed")
+    told.push(CommandResult { exit_code, stdout: command.stdout(), stderr: command.stderr() })
+  }
+
+  told
+}
+
+test "nothing that another user is told depends on what's in an open plan" with scenarios {
+  // The other user gardens Bob's plot, if there is one. Cat never files, so the week stays open.
+  ring = each("ann bob cat", "cat bob ann", "ann cat")
+  name = each("", "--as ann")
+  scenarios.run(main, autostart: false, other_programs: _ => strangers_main(), () => {
+    _ = fence("new --seed 1")
+    for gardener in ring.words() {
+      program = if gardener == "bob" { "stranger" } else { "main" }
+      expect run_command("join {gardener}", program: program).exit_code == 0
+    }
+
+    _ = fence("start")
+    move_clock(24h + 30s)  // This keeps the time left, in minutes, the same for every probe.
+
+    var worlds = List<List<u8>>()
+    payments = ring.words().map(payee => "pay {payee} 3").join(", ")
+    for plan in ["rest", "sow flowers c2, sow beans a1, water c, hoe b, {payments}"] {
+      _ = fence("--as ann plan 2 {plan}")
+      worlds.push(read_file_bytes("season") else panic("the plan was saved"))
+    }
+
+    expect told_by_probes(worlds[0], name) == told_by_probes(worlds[1], name)
+  })
+}
+
+fn first_word(text: Str) -> Text { text.trim().cut(' ').0 }
+
+test "every command is probed for a leak" with scenarios {
+  scenarios.run(main, autostart: false, () => {
+    listed = fence("--help").lines().filter(line => line.starts_with("  ") and line[2].is_letter())
+    expect Set.of(listed.map(first_word)) == Set.of(probes.map(first_word))
+  })
+}
+
 test "the account tells each gardener what their neighbor did to them" with scenarios {
   with_lobby(() => {
     _ = fence("start")
