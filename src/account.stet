@@ -160,3 +160,10 @@ pub fn of_show(game: Season) -> Text {
   "The season is over, and the judges of the village show have decided.\n\n"
     + unicode.format_table(rows, [:right, :left, :right, :right, :right, :right])
 }
+
+// No account depends on what's in an open plan.
+pub proof fn keeps_plans_sealed(one: Season, other: Season, plot: Size) {
+  require season.differ_in_a_plan(one, other, plot)
+  claim every week in 1..=one.weeks.size { of_week(one, week) == of_week(other, week) }
+  claim of_show(one) == of_show(other)
+}

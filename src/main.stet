@@ -1,4 +1,5 @@
 // The command line. A command visits the shared folder, and prints once it has left.
+import bytes
 import cli
 import io
 import settings
@@ -24,6 +25,22 @@ claim before shed.save(_, now) inside shed.visit, shed.create {
 }
 
 claim never uses files except [files.read, shed.visit, shed.create]
+
+// Whichever command asks, a plan is only read or filed for the user who's running it.
+claim before Season.own_plan(game, seat, _) { is_callers(game, seat) }
+claim before Season.file(game, seat, _, _, _) { is_callers(game, seat) }
+claim before Season.say(game, seat, _) { is_callers(game, seat) }
+
+spec fn is_callers(game: Season, seat: Seat) -> Bool {
+  seat.plot < game.gardeners.size
+    and any Process.user returned user { game.gardeners[seat.plot].user == user }
+}
+
+// These would give the open plans away too: the season's encoding, and a week that's closed on a
+// copy of it.
+claim never uses bytes.encode except [shed.save]
+claim never uses Season.catch_up except [shed.visit]
+claim never uses Season.file except [file_plan]
 
 // Over the Garden Fence, a gardening game for neighbors who share a folder.
 data Options {

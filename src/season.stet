@@ -62,6 +62,21 @@ pub spec fn keeps_history(was: Season, now: Season) -> Bool {
     and every week in 0..was.weeks.size { identical(now.weeks[week], was.weeks[week]) }
 }
 
+// Two seasons that differ in nothing but what's in one plot's open plan. Whatever the others are
+// shown has to be the same for both.
+pub spec fn differ_in_a_plan(one: Season, other: Season, plot: Size) -> Bool {
+  plot < one.filed.size
+    and plot < other.filed.size
+    and one.filed[plot] is not none
+    and other.filed[plot] is not none
+    and other.filed == one.filed.with_item_at(plot, other.filed[plot])
+    and (one.seed, one.round, one.deadline) == (other.seed, other.round, other.deadline)
+    and identical(one.gardeners, other.gardeners)
+    and identical(one.plots, other.plots)
+    and identical(one.weeks, other.weeks)
+    and identical(one.notices, other.notices)
+}
+
 pub type Refusal =
   | name_taken
   | already_started

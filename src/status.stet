@@ -76,3 +76,21 @@ pub fn talk(game: Season, week: Int) -> Text {
   occasion = if week > season_weeks { "after the show" } else { "in week {week}" }
   "\nSaid over the fence {occasion}:\n" + notices.map(notice => notice_line(game, notice)).join("")
 }
+
+// Nothing here depends on what's in somebody else's open plan.
+pub proof fn keeps_plans_sealed(one: Season, other: Season, plot: Size, now: Moment, here: Zone) {
+  require season.differ_in_a_plan(one, other, plot)
+  claim lobby(one) == lobby(other) and waiting_for(one) == waiting_for(other)
+  claim every week: Int { talk(one, week) == talk(other, week) }
+  claim every seat: Seat {
+    if seat.plot != plot { own_plan(one, seat) == own_plan(other, seat) }
+  }
+
+  claim if one.deadline is some(end)
+      and open_week(one, end, now, here) returns page
+      and open_week(other, end, now, here) returns other_page {
+    page == other_page
+  } by {
+    prove waiting_for(one) == waiting_for(other)
+  }
+}
