@@ -25,7 +25,7 @@ const sticky_bit = 0o1000
 const patience = 15s
 
 // Raise this number whenever a rule of the game changes. Otherwise the outcome of a week would
-// depend on whose version of the program resolved it.
+// depend on whose version of the program resolved it. rules.tests fails if you forget.
 const header = "over the garden fence, rules 1\n"
 
 pub type Trouble = no_season | has_season | sticky | busy | other_rules | damaged | unsure(Text)

@@ -31,3 +31,14 @@ pub fn sky_of(seed: Int, week: Int) -> Sky {
 }
 
 test "a season opens in fair weather" (seed: Int) { expect sky_of(seed, 1).weather == :fair }
+
+test "every kind of weather comes, and weeds blow in most of all in wet weeks" {
+  skies = List.filled_by(1000, seed => sky_of(seed, 2 + seed % 11))
+  weeds_in_ten_weeks = Weather.all.map(weather => {
+    weeks = skies.filter(sky => sky.weather == weather)
+    expect weeks.size > 200
+    10 * weeks.sum(sky => sky.windblown.size) / weeks.size
+  })
+
+  expect weeds_in_ten_weeks.find_max_by(weeds => weeds) == Int(Weather.wet)
+}

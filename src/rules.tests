@@ -1,0 +1,108 @@
+// Copies of the game that write the same rules number have to play alike, or a week would depend on
+// whose copy resolved it. So each number has a fingerprint of what its rules do.
+//
+// If this test fails, you've changed a rule. Raise the number in shed.stet, and add a row for it.
+// Never change a row, since copies that play by it are still in use.
+import codec
+import sha256
+import server/scenarios { read_file_bytes, run_command }
+import ./garden { Bed, Crop, Plant, Plot, Reach, Weeds }
+import ./growth { Conditions }
+import ./main
+import ./samples
+import ./show
+import ./weather
+
+table Rules | skies: Str     | growth: Str    | seasons: Str   | show: Str {
+  rules_1   | "1fbc49bf655e" | "4c748de5dd05" | "db5ba0c2714e" | "db89bd31aab2"
+}
+
+fn fingerprint(record: [u8]) -> Text { codec.hex(sha256.sha256(record)[..6]) }
+
+// The rules that a new season is marked with.
+fn current_rules() -> Rules {
+  var header = ""
+  scenarios.run(main.main, autostart: false, () => {
+    expect run_command("new").exit_code == 0
+    saved = read_file_bytes("season") else panic("`new` saved a season")
+    header = saved.cut('\n').0.utf8_lossy()
+  })
+
+  number = header.trim_prefix("over the garden fence, rules ")
+  Rules.from_name("rules_{number}") else panic("rules {number} have no fingerprint yet")
+}
+
+fn skies() -> Text {
+  var record = ""
+  for seed in List.filled_by(200, n => (n - 50) * 4_999) + [Int.min_value(), Int.max_value()] {
+    for week in 1..=12 {
+      sky = weather.sky_of(seed, week)
+      record.add("{sky.weather.name} {sky.windblown.map(spot => spot.name).join("")}\n")
+    }
+  }
+
+  fingerprint(record)
+}
+
+fn reach_of(bits: Int) -> Reach { Reach { own: bits % 2 == 1, neighbor: bits / 2 % 2 == 1 } }
+
+// Every kind of bed in every kind of week, since random play seldom meets some of them.
+fn growth_of_every_bed() -> Text {
+  var plants: List<Plant?> = [none], record = List<u8>()
+  for crop in Crop.all {
+    for age in 0..12 { plants.push(Plant { crop, age, worth: 4 * age }) }
+  }
+
+  for bits in 0..256 {
+    conditions = Conditions {
+      shade: reach_of(bits),
+      pollen: reach_of(bits / 4),
+      weed_seed: reach_of(bits / 16),
+      is_windblown: bits / 64 % 2 == 1,
+      is_hot_and_dry: bits / 128 == 1,
+    }
+
+    for plant in plants {
+      for weeds in Weeds.all {
+        after = growth.grow(Bed { plant, weeds }, conditions).after
+        record.push(u8(Int(after.weeds)))
+        if after.plant is some(grown) { record.extend([u8(grown.age), u8(grown.worth)]) }
+      }
+    }
+  }
+
+  fingerprint(record)
+}
+
+// The saved form has every plan that was taken, every report and every week's closing time.
+fn seasons() -> Text {
+  fingerprint(
+    List.filled_by(30, seed => samples.played_season(seed, 2 + seed % 3).encode()).join([])
+  )
+}
+
+// Pumpkins of every weight, two to a weight, with other crops of every age beside them.
+fn shows() -> Text {
+  var record = ""
+  for size in [2, 3, 130] {
+    plots = List.filled_by(size, n => {
+      var plot = Plot { coins: n % 7 }
+      plot.beds[n % 9].plant = Plant { crop: :pumpkin, age: 12, worth: n / 2 }
+      plot.beds[(n + 1) % 9].plant = Plant { crop: Crop.all[n % 5], age: n % 4, worth: n / 9 }
+      plot
+    })
+
+    entries = show.judge(plots)
+    for entry in entries {
+      record.add("{entry.plot} {entry.score()} {entry.place(entries)}\n")
+    }
+  }
+
+  fingerprint(record)
+}
+
+test "no rule of play changes while the rules number stays" with scenarios {
+  rules = current_rules()
+  expect [skies(), growth_of_every_bed(), seasons(), shows()]
+    == [rules.skies, rules.growth, rules.seasons, rules.show]
+}
