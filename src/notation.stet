@@ -61,6 +61,8 @@ type Verb = sow | pick | pull | hoe | water | pay | rest
 
 // Commas are optional, and case doesn't matter. `names` are the gardeners', in their plots' order.
 pub fn read_plan(text: Str, names: [Text]) -> Plan {
+  claim if succeeds { result.pays_within(names.size) }
+
   spaced = unicode.name_key(text).replace(",", " ")
   var words = Words { words: spaced.words().map(word => Text(word)) }, plan = Plan {}
 

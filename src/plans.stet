@@ -1,6 +1,6 @@
 // A gardener's plan for a week, and what its jobs do to their plot.
 import ./deals { Payment }
-import ./garden { Column, Crop, Plant, Plot, Spot }
+import ./garden { Bed, Column, Crop, Plant, Plot, Spot }
 
 pub const jobs_per_week = 4
 
@@ -10,6 +10,54 @@ pub type Job = sow(Crop, Spot) | pick(Spot) | pull(Spot) | hoe(Column) | water(C
 pub data Plan { jobs: List<Job> = [], payments: List<Payment> = [] }
 
 pub fn Plan.waters(self, spot: Spot) -> Bool { @jobs.has(:water(spot.column)) }
+
+// Whether each payee is one of the first `plots` gardeners.
+pub fn Plan.pays_within(self, plots: Size) -> Bool { @payments.all(payment => payment.to < plots) }
+
+// What RULES.txt says that some jobs leave in one bed.
+pub spec fn bed_after(jobs: [Job], plot: Plot, spot: Spot) -> Bed {
+  last = jobs.last() else return plot.bed(spot)
+  bed = bed_after(jobs[..jobs.size - 1], plot, spot)
+  match last {
+    :sow(crop, at) if at == spot => Bed { ..bed, plant: Plant { crop } }
+    :pick(at) if at == spot and bed.holds(:beans) => Bed {
+      ..bed,
+      plant: Plant { crop: :beans, age: 1 },
+    }
+    :pick(at) | :pull(at) if at == spot => Bed { ..bed, plant: none }
+    :hoe(column) if column == spot.column => Bed { ..bed, weeds: :clear }
+    else => bed
+  }
+}
+
+// What some jobs bring to market.
+pub spec fn harvest(jobs: [Job], plot: Plot) -> [Picking] {
+  last = jobs.last() else return []
+  earlier = jobs[..jobs.size - 1]
+  if last is :pick(spot) and bed_after(earlier, plot, spot).plant is some(plant) {
+    harvest(earlier, plot) + [Picking { spot, crop: plant.crop, coins: plant.worth }]
+  } else {
+    harvest(earlier, plot)
+  }
+}
+
+// Each job finds its bed as it needs it, once those before it are done.
+pub spec fn can_all_be_done(jobs: [Job], plot: Plot) -> Bool {
+  every at, job in jobs {
+    match job {
+      :sow(_, spot) => bed_after(jobs[..at], plot, spot).plant is none
+      :pick(spot) => bed_after(jobs[..at], plot, spot).plant is some(plant) and plant.is_ripe()
+      :pull(spot) => bed_after(jobs[..at], plot, spot).plant is not none
+      :hoe(_) | :water(_) => true
+    }
+  }
+}
+
+pub spec fn Plan.is_workable(self, plot: Plot) -> Bool {
+  @jobs.size <= jobs_per_week
+    and deals.total(@payments) <= plot.coins
+    and can_all_be_done(@jobs, plot)
+}
 
 // Why a plan can't be carried out.
 pub type Problem = too_many_jobs | too_dear | bed_in_use(Spot) | bed_empty(Spot) | not_ripe(Spot)
@@ -38,16 +86,20 @@ fn Job.problem(self, plot: Plot) -> Problem? {
   }
 }
 
-// Only a plot's own gardener changes what's planted in it before the jobs are done. So a plan that
-// has no problem when it's filed has none when the week resolves, whatever the others plan.
 pub fn Plan.problem(self, plot: Plot) -> Problem? {
-  claim if result is none { deals.total(@payments) <= plot.coins }
+  claim (result is none) == @is_workable(plot)
 
   if @jobs.size > jobs_per_week { return :too_many_jobs }
   if not deals.can_afford(@payments, plot.coins) { return :too_dear }
 
   var spadework = Spadework { plot }
-  for job in @jobs {
+  for at, job in @jobs {
+    invariant every spot: Spot {
+      spadework.plot.bed(spot) == bed_after(@jobs[..at], plot, spot)
+    }
+
+    invariant can_all_be_done(@jobs[..at], plot)
+
     if job.problem(spadework.plot) is some(problem) { return problem }
     spadework.do_job(job)
   }
@@ -61,6 +113,8 @@ pub data Picking { spot: Spot, crop: Crop, coins: Size }
 pub data Spadework { plot: Plot, pickings: List<Picking> = [] }
 
 fn Spadework.do_job(edit self, job: Job) {
+  proved require job.problem(@plot) is none
+
   match job {
     :sow(crop, spot) => @plot.beds[Int(spot)].plant = Plant { crop }
     :pick(spot) => if @plot.bed(spot).plant is some(plant) {
@@ -83,7 +137,20 @@ fn Spadework.do_job(edit self, job: Job) {
 
 // Does the jobs in the order that they're written.
 pub fn Plan.dig(self, plot: Plot) -> Spadework {
+  proved require can_all_be_done(@jobs, plot)
+  claim every spot: Spot { result.plot.bed(spot) == bed_after(@jobs, plot, spot) }
+  claim result.pickings == harvest(@jobs, plot)
+
   var spadework = Spadework { plot }
-  for job in @jobs { spadework.do_job(job) }
+  for at, job in @jobs {
+    invariant every spot: Spot {
+      spadework.plot.bed(spot) == bed_after(@jobs[..at], plot, spot)
+    }
+
+    invariant spadework.pickings == harvest(@jobs[..at], plot)
+
+    spadework.do_job(job)
+  }
+
   spadework
 }

@@ -44,6 +44,13 @@ pub type Season {
       and if @filed[plot] is some(plan) { deals.can_afford(plan.payments, @plots[plot].coins) }
   }
 
+  // A plan can still be carried out for as long as it stands, whatever the others plan.
+  claim every plot in 0..@plots.size {
+    if @filed[plot] is some(plan) {
+      plan.problem(@plots[plot]) is none and plan.pays_within(@plots.size)
+    }
+  }
+
   // What happened in a week never changes.
   claim every method { keeps_history(old self, self) }
 
@@ -187,6 +194,7 @@ spec fn Season.due(self, was: Season, index: Int) -> Moment? {
 // Files a plan for `week`, or replaces one, and closes the week if it was the last to be filed.
 pub fn Season.file(edit self, seat: Seat, week: Int, plan: Plan, now: Moment) {
   require seat.plot < @gardeners.size
+  proved require plan.pays_within(@gardeners.size)
 
   // The plan counts whole, for the week that it names, or else nothing changes.
   claim if succeeds {
@@ -239,6 +247,7 @@ pub fn order_makes_no_difference(
   later: Moment,
 ) -> ProofOnly<Bool> {
   require first.0.plot < season.gardeners.size, second.0.plot < season.gardeners.size
+  require first.1.pays_within(season.gardeners.size), second.1.pays_within(season.gardeners.size)
   require first.0.plot != second.0.plot
   require not season.has_filed(first.0.plot), not season.has_filed(second.0.plot)
   claim if succeeds { result }

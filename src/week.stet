@@ -20,6 +20,8 @@ pub data Report {
 }
 
 pub fn Report.plot(self) -> Plot {
+  claim result.coins == @coins and every spot: Spot { result.bed(spot) == @beds[Int(spot)].after }
+
   var plot = Plot { coins: @coins }
   for at, bed in @beds { plot.beds[at] = bed.after }
   plot
@@ -28,6 +30,12 @@ pub fn Report.plot(self) -> Plot {
 pub spec fn Report.sales(self) -> Int { @pickings.sum(picking => picking.coins) }
 
 fn grow_plot(dug: [Plot], plot: Size, plan: Plan, sky: Sky) -> BedWeeks {
+  claim every spot: Spot {
+    result[Int(spot)].before == dug[plot].bed(spot)
+      and result[Int(spot)].conditions.is_hot_and_dry
+        == (sky.weather == :hot and not plan.jobs.has(:water(spot.column)))
+  }
+
   around = garden.surroundings(dug, plot)
   Spot.all.map(spot => {
     growth.grow(around.own.bed(spot), growth.conditions_at(around, spot, sky, plan.waters(spot)))
@@ -38,9 +46,32 @@ pub spec fn can_cover(plot: Plot, filed: Plan?) -> Bool {
   plot.coins >= if filed is some(plan) { deals.total(plan.payments) } else { 0 }
 }
 
+pub spec fn can_all_be_carried_out(plots: [Plot], filed: [Plan?]) -> Bool {
+  filed.size == plots.size and every plot in 0..plots.size {
+    if filed[plot] is some(plan) {
+      plan.is_workable(plots[plot]) and plan.pays_within(plots.size)
+    }
+  }
+}
+
+// Every job was done, and what was picked was sold.
+pub spec fn Report.has_jobs_done(self, plan: Plan, plot: Plot) -> Bool {
+  @pickings == plans.harvest(plan.jobs, plot) and every spot: Spot {
+    @beds[Int(spot)].before == plans.bed_after(plan.jobs, plot, spot)
+      and not (plan.jobs.has(:water(spot.column)) and @beds[Int(spot)].conditions.is_hot_and_dry)
+  }
+}
+
+// Whether a payment's terms were met, going by the payee's own report.
+pub spec fn is_due(payment: Payment, reports: [Report]) -> Bool {
+  terms = payment.condition else return true
+  payment.to < reports.size and terms.is_met_by(reports[payment.to].beds[Int(terms.spot)].before)
+}
+
 // `filed` is in the order of the plots, and says nothing of who filed when.
 pub fn resolve(plots: [Plot], filed: [Plan?], sky: Sky) -> List<Report> {
   require filed.size == plots.size
+  proved require can_all_be_carried_out(plots, filed)
   claim result.map(report => report.plan) == filed
 
   // Only sales bring in coins, and nobody who could afford their plan ends up in debt.
@@ -50,11 +81,29 @@ pub fn resolve(plots: [Plot], filed: [Plan?], sky: Sky) -> List<Report> {
     if can_cover(plots[plot], filed[plot]) { result[plot].coins >= 0 }
   }
 
-  plans = filed.map(plan => plan else Plan {})
-  spadework = List.filled_by(plots.size, plot => plans[plot].dig(plots[plot]))
+  // Each plan is carried out whole.
+  claim every plot in 0..plots.size {
+    result[plot].has_jobs_done(filed[plot] else Plan {}, plots[plot])
+  }
+
+  claim every plot in 0..plots.size {
+    result[plot].paid
+      == (filed[plot] else Plan {}).payments.filter(payment => is_due(payment, result))
+  }
+
+  claim every plot in 0..plots.size {
+    result[plot].coins
+      == plots[plot].coins
+        + result[plot].sales()
+        - deals.total(result[plot].paid)
+        + result.sum(report => deals.paid_to(plot, report.paid))
+  }
+
+  standing = filed.map(plan => plan else Plan {})
+  spadework = List.filled_by(plots.size, plot => standing[plot].dig(plots[plot]))
   dug = spadework.map(work => work.plot)
 
-  due = plans.map(plan => deals.falling_due(plan.payments, dug))
+  due = standing.map(plan => deals.falling_due(plan.payments, dug))
   purses = deals.settle(plots.map(plot => plot.coins), due)
 
   var reports = List<Report>()
@@ -63,6 +112,9 @@ pub fn resolve(plots: [Plot], filed: [Plan?], sky: Sky) -> List<Report> {
       reports[done].plan == filed[done] and reports[done].coins >= purses[done]
     }
 
+    invariant every done in 0..plot { reports[done].has_jobs_done(standing[done], plots[done]) }
+    invariant every done in 0..plot { reports[done].coins == purses[done] + reports[done].sales() }
+    invariant reports.map(report => report.paid) == due[..plot]
     invariant reports.sum(report => report.coins)
       == purses[..plot].sum() + reports.sum(report => report.sales())
 
@@ -70,9 +122,17 @@ pub fn resolve(plots: [Plot], filed: [Plan?], sky: Sky) -> List<Report> {
       plan: filed[plot],
       pickings: work.pickings,
       paid: due[plot],
-      beds: grow_plot(dug, plot, plans[plot], sky),
+      beds: grow_plot(dug, plot, standing[plot], sky),
       coins: purses[plot] + work.pickings.sum(picking => picking.coins),
     })
+  }
+
+  prove every payment: Payment { is_due(payment, reports) == deals.is_owed(payment, dug) }
+  prove every plot in 0..plots.size {
+    reports[plot].paid == standing[plot].payments.filter(payment => is_due(payment, reports))
+  } by {
+    prove reports[plot].paid == due[plot]
+    prove due[plot] == standing[plot].payments.filter(payment => deals.is_owed(payment, dug))
   }
 
   reports
