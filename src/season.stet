@@ -1,9 +1,11 @@
 // The whole state of a game, and the rules for when a week closes. It uses no ports, so it's given
 // the time.
+part arrivals
+
 import bytes { Bytes }
 import ./deals
 import ./garden { Plot }
-import ./plans { Plan }
+import ./plans { Plan, Problem }
 import ./roster { Gardener, Seat }
 import ./show { season_weeks }
 import ./weather { Sky }
@@ -14,6 +16,8 @@ pub type Round = Duration where 1s <= it <= 365 * 24h, "has to be from a second 
 
 // A week that has resolved, with a report for each plot.
 pub data Week { closed: Moment, reports: List<Report> }
+
+spec fn Week.plans(self) -> [Plan?] { @reports.map(report => report.plan) }
 
 // Something said over the fence. It goes to other people's terminals, so it can't control them.
 pub type Remark = Text where is_printable(it), "has to be one line of text"
@@ -64,8 +68,10 @@ pub fn Season.encode(self) -> List<u8> {
 
 pub fn decode(saved: [u8]) -> Season? { bytes.try_decode<Season>(saved) }
 
+// The seed is part of the history, since an account works out its week's weather from it.
 pub spec fn keeps_history(was: Season, now: Season) -> Bool {
-  was.weeks.size <= now.weeks.size
+  was.seed == now.seed
+    and was.weeks.size <= now.weeks.size
     and every week in 0..was.weeks.size { identical(now.weeks[week], was.weeks[week]) }
 }
 
@@ -154,6 +160,8 @@ fn Season.close_week(edit self, at: Moment) {
   claim @weeks == old @weeks + [Week { closed: at, reports: (old self).outcome() }]
   claim @plots == (old self).outcome().map(report => report.plot())
   claim every plan in @filed { plan is none }
+  claim (old self).resolves_to(@weeks[old @weeks.size].reports)
+  claim @weeks[old @weeks.size].plans() == old @filed
 
   reports = @outcome()
   @plots = reports.map(report => report.plot())
@@ -164,6 +172,11 @@ fn Season.close_week(edit self, at: Moment) {
 
 fn Season.outcome(self) -> List<Report> { week.resolve(@plots, @filed, @sky(@next_week())) }
 
+// Whether these are the reports that the open week has with the plans that they name.
+spec fn Season.resolves_to(self, reports: [Report]) -> Bool {
+  week.is_outcome(reports, @plots, @sky(@next_week()))
+}
+
 pub fn Season.is_overdue(self, now: Moment) -> Bool { @deadline is some(end) and now >= end }
 
 // Closes each week whose deadline has passed. It's closed as of that deadline and not of `now`, so
@@ -173,8 +186,34 @@ pub fn Season.catch_up(edit self, now: Moment) {
   claim if not (old self).is_overdue(now) { identical(self, old self) }
   claim @closed_on_time(old self, now)
 
+  // The standing plans count for their own week, and for no later one.
+  claim if (old self).is_overdue(now) {
+    @weeks.size > old @weeks.size
+      and (old self).resolves_to(@weeks[old @weeks.size].reports)
+      and @weeks[old @weeks.size].plans() == old @filed
+  }
+
+  claim if (old self).is_overdue(now) {
+    every plan in @filed { plan is none }
+  }
+
+  claim every index in old @weeks.size + 1..@weeks.size {
+    every plan in @weeks[index].plans() { plan is none }
+  }
+
   while @deadline is some(end) and now >= end {
     invariant @deadline is none or @deadline == @due(old self, @weeks.size)
+    invariant if @weeks.size == old @weeks.size {
+      identical(self, old self)
+    } else {
+      (old self).resolves_to(@weeks[old @weeks.size].reports)
+        and @weeks[old @weeks.size].plans() == old @filed
+        and every plan in @filed { plan is none }
+    }
+
+    invariant every index in old @weeks.size + 1..@weeks.size {
+      every plan in @weeks[index].plans() { plan is none }
+    }
 
     @close_week(end)
   }
@@ -216,6 +255,22 @@ pub fn Season.file(edit self, seat: Seat, week: Int, plan: Plan, now: Moment) {
       and week == old @weeks.size + 1
       and plan.problem(old @plots[seat.plot]) is none)
 
+  // What's wrong with a plan is judged by its own plot, and so gives away nothing of the others'.
+  claim if fails Problem(problem) { plan.problem(old @plots[seat.plot]) == problem }
+
+  // A plan that's taken changes nothing else, unless it closes the week with the plans that stand.
+  claim if succeeds {
+    spec standing = (old @filed).with_item_at(seat.plot, plan)
+    if @weeks.size < week {
+      @filed == standing and @plots == old @plots and @deadline == old @deadline
+    } else {
+      @weeks[week - 1].closed == now
+        and (old self).resolves_to(@weeks[week - 1].reports)
+        and @weeks[week - 1].plans() == standing
+        and every open in @filed { open is none }
+    }
+  }
+
   // The week closes just if everyone else had filed.
   claim if succeeds {
     spec is_last = every other in 0..@gardeners.size {
@@ -236,27 +291,4 @@ pub fn Season.file(edit self, seat: Seat, week: Int, plan: Plan, now: Moment) {
 
 spec fn Season.has_closed(self, week: Int, now: Moment) -> Bool {
   week <= @weeks.size or (week == @weeks.size + 1 and @deadline is some(end) and end <= now)
-}
-
-// Two plans that are both in time leave the same season, whichever of them comes first.
-pub fn order_makes_no_difference(
-  season: Season,
-  first: (Seat, Plan),
-  second: (Seat, Plan),
-  earlier: Moment,
-  later: Moment,
-) -> ProofOnly<Bool> {
-  require first.0.plot < season.gardeners.size, second.0.plot < season.gardeners.size
-  require first.1.pays_within(season.gardeners.size), second.1.pays_within(season.gardeners.size)
-  require first.0.plot != second.0.plot
-  require not season.has_filed(first.0.plot), not season.has_filed(second.0.plot)
-  claim if succeeds { result }
-
-  week = season.next_week()
-  var one = copy season, other = copy season
-  one.file(first.0, week, first.1, earlier)
-  one.file(second.0, week, second.1, later)
-  other.file(second.0, week, second.1, earlier)
-  other.file(first.0, week, first.1, later)
-  proof_only(identical(one, other))
 }

@@ -91,6 +91,31 @@ test "plans and their replacements can arrive in any order" (seed: Int) {
   expect shuffled == orderly
 }
 
+// Sends plans for week 1, each with its user and its hour. Returns the plans that counted, and how
+// many were in time and taken.
+fn played(sent: [(Int, Str, Int)]) -> (List<Text>, Int, Int) {
+  season = started()
+  arrivals = sent.map(((user, text, hour)) => Arrival {
+    seat: roster.seat_of(season.gardeners, user, none),
+    plan: notation.read_plan(text, []),
+    at: opening + 1h * hour,
+  })
+
+  week = play_week(season, arrivals, opening + 100h)
+  counted =
+    week.reports.map(report => report.plan.map(plan => notation.plan_text(plan, [])) else "")
+  (counted, week.in_time.size, week.taken.size)
+}
+
+test "the week that the proof about order plays out takes, refuses and turns away plans" {
+  expect played([(0, "hoe a", 0), (1, "pick a1", 1), (0, "hoe b", 23), (1, "hoe c", 24)])
+    == (["hoe b", "", ""], 3, 2)
+  expect played([(0, "hoe a", 0), (1, "rest", 0), (0, "hoe b", 0), (2, "rest", 0)])
+    == (["hoe b", "rest", "rest"], 4, 4)
+  expect played([(0, "hoe a", 0), (1, "rest", 0), (2, "rest", 0), (0, "hoe b", 0)])
+    == (["hoe a", "rest", "rest"], 3, 3)
+}
+
 test is_printable {
   "Flowers in a2? 🌼"  => true
   " "                  => false

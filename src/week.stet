@@ -137,3 +137,12 @@ pub fn resolve(plots: [Plot], filed: [Plan?], sky: Sky) -> List<Report> {
 
   reports
 }
+
+// Whether these reports are what `resolve` makes of the plans that they name.
+pub spec fn is_outcome(reports: [Report], plots: [Plot], sky: Sky) -> Bool {
+  opaque
+  filed = reports.map(report => report.plan)
+  can_all_be_carried_out(plots, filed)
+    and resolve(plots, filed, sky) returns _
+    and resolve(plots, filed, sky) == reports
+}
