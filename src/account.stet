@@ -143,7 +143,7 @@ fn prizes(entry: Entry) -> Text {
 }
 
 pub fn of_show(game: Season) -> Text {
-  entries = show.judge(game.plots)
+  entries = game.entries()
   var rows: List<List<Text>> = [["", "", "score", "purse", "last crops", "pumpkin"]]
   for entry in entries {
     rows.push([

@@ -80,12 +80,14 @@ pub fn Reach.is_felt(self) -> Bool { @own or @neighbor }
 
 pub fn west_of(plot: Size, plots: Size) -> Size {
   require plot < plots
+  claim result == (plot + plots - 1) % plots
 
   if plot == 0 { plots - 1 } else { plot - 1 }
 }
 
 pub fn east_of(plot: Size, plots: Size) -> Size {
   require plot < plots
+  claim result == (plot + 1) % plots
 
   if plot == plots - 1 { 0 } else { plot + 1 }
 }

@@ -42,6 +42,9 @@ claim never uses bytes.encode except [shed.save]
 claim never uses Season.catch_up except [shed.visit]
 claim never uses Season.file except [file_plan]
 
+// No rosette is awarded but by the season, which proves that it took a neighbor's flowers.
+claim never uses show.judge except [Season.entries]
+
 // Over the Garden Fence, a gardening game for neighbors who share a folder.
 data Options {
   folder: cli.File?,  // the shared folder, if it isn't $FENCE_FOLDER or the current one

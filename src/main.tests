@@ -253,6 +253,27 @@ test "the season ends with the show" with scenarios {
   })
 }
 
+test "a pumpkin that has a neighbor's flowers all season wins a rosette" with scenarios {
+  with_lobby(() => {
+    _ = fence("start")
+    for week in 1..=12 {
+      (anns, bobs) = match week {
+        1 => ("sow pumpkin c2, sow flowers c1", "sow flowers a2")
+        7 => ("sow flowers c1", "sow flowers a2")
+        else => ("", "")
+      }
+
+      _ = fence("--as ann plan {week} hoe c, water c {anns}")
+      _ = fence("--as bob plan {week} hoe a, water a {bobs}")
+    }
+
+    expect fence("").lines().last_items(2) == [
+      "1.  ann     99     10           0    54 lb  rosette +25, best in show +10",
+      "2.  bob     10     10           0     0 lb",
+    ]
+  })
+}
+
 test "what's said over the fence is shown that week, and then in its account" with scenarios {
   with_week_open(() => {
     talk = "Said over the fence in week 1:\n  ann: 3 coins for flowers?\n  bob: Deal\n"

@@ -16,6 +16,8 @@ pub fn Plan.pays_within(self, plots: Size) -> Bool { @payments.all(payment => pa
 
 // What RULES.txt says that some jobs leave in one bed.
 pub spec fn bed_after(jobs: [Job], plot: Plot, spot: Spot) -> Bed {
+  claim result.pumpkin_pounds() <= plot.bed(spot).pumpkin_pounds()
+
   last = jobs.last() else return plot.bed(spot)
   bed = bed_after(jobs[..jobs.size - 1], plot, spot)
   match last {

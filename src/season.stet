@@ -5,9 +5,10 @@ part arrivals
 import bytes { Bytes }
 import ./deals
 import ./garden { Plot }
+import ./growth
 import ./plans { Plan, Problem }
 import ./roster { Gardener, Seat }
-import ./show { season_weeks }
+import ./show { Entry, season_weeks }
 import ./weather { Sky }
 import ./week { Report }
 
@@ -18,6 +19,10 @@ pub type Round = Duration where 1s <= it <= 365 * 24h, "has to be from a second 
 pub data Week { closed: Moment, reports: List<Report> }
 
 spec fn Week.plans(self) -> [Plan?] { @reports.map(report => report.plan) }
+
+spec fn had_flowers_next_door(weeks: [Week], plot: Size) -> Bool {
+  any past in weeks { week.has_flowers_next_door(past.reports, plot) }
+}
 
 // Something said over the fence. It goes to other people's terminals, so it can't control them.
 pub type Remark = Text where is_printable(it), "has to be one line of text"
@@ -53,6 +58,16 @@ pub type Season {
     if @filed[plot] is some(plan) {
       plan.problem(@plots[plot]) is none and plan.pays_within(@plots.size)
     }
+  }
+
+  // Everyone has a neighbor, and no pumpkin gets ahead without a neighbor's flowers.
+  claim @gardeners.size >= 2 or (@deadline is none and @weeks.is_empty())
+  claim every week in @weeks { week.reports.size == @gardeners.size }
+
+  // allow(slow-guard): a plot has nine beds, and a season has twelve weeks
+  claim every plot in 0..@plots.size {
+    @plots[plot].beds.all(bed => bed.pumpkin_pounds() <= @weeks.size * growth.most_pounds_alone)
+      or had_flowers_next_door(@weeks, plot)
   }
 
   // What happened in a week never changes.
@@ -121,6 +136,15 @@ pub fn Season.next_week(self) -> Int { @weeks.size + 1 }
 pub fn Season.sky(self, week: Int) -> Sky { weather.sky_of(@seed, week) }
 
 pub fn Season.names(self) -> List<Text> { @gardeners.map(gardener => Text(gardener.name)) }
+
+// The show's results.
+pub fn Season.entries(self) -> List<Entry> {
+  claim every entry in result {
+    if entry.has_rosette() { had_flowers_next_door(@weeks, entry.plot) }
+  }
+
+  show.judge(@plots)
+}
 
 pub fn Season.has_filed(self, plot: Size) -> Bool { @filed[plot] is not none }
 

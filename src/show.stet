@@ -40,6 +40,12 @@ fn ripe_worth(plot: Plot) -> Int {
 
 // Returns the entries, with the highest score first.
 pub fn judge(plots: [Plot]) -> List<Entry> {
+  claim every entry in result {
+    entry.plot < plots.size
+      and (entry.pounds == 0
+        or any bed in plots[entry.plot].beds { bed.pumpkin_pounds() == entry.pounds })
+  }
+
   weights = plots.map(heaviest_pumpkin)
   entries = List.filled_by(plots.size, plot => Entry {
     plot,

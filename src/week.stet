@@ -29,6 +29,25 @@ pub fn Report.plot(self) -> Plot {
 
 pub spec fn Report.sales(self) -> Int { @pickings.sum(picking => picking.coins) }
 
+spec fn Report.has_flowers(self) -> Bool {
+  any bed in @beds { bed.before.holds(:flowers) }
+}
+
+// Whether the plot on either side had flowers in it once the week's jobs were done.
+pub spec fn has_flowers_next_door(reports: [Report], plot: Size) -> Bool {
+  plot < reports.size
+    and (reports[garden.west_of(plot, reports.size)].has_flowers()
+      or reports[garden.east_of(plot, reports.size)].has_flowers())
+}
+
+// The same, going by the plots as the jobs left them.
+spec fn is_beside_flowers(dug: [Plot], plot: Size) -> Bool {
+  plot < dug.size and any spot in Spot.all {
+    dug[garden.west_of(plot, dug.size)].bed(spot).holds(:flowers)
+      or dug[garden.east_of(plot, dug.size)].bed(spot).holds(:flowers)
+  }
+}
+
 fn grow_plot(dug: [Plot], plot: Size, plan: Plan, sky: Sky) -> BedWeeks {
   claim every spot: Spot {
     result[Int(spot)].before == dug[plot].bed(spot)
@@ -36,10 +55,19 @@ fn grow_plot(dug: [Plot], plot: Size, plan: Plan, sky: Sky) -> BedWeeks {
         == (sky.weather == :hot and not plan.jobs.has(:water(spot.column)))
   }
 
+  claim grows_slowly(result) or is_beside_flowers(dug, plot)
+
   around = garden.surroundings(dug, plot)
   Spot.all.map(spot => {
     growth.grow(around.own.bed(spot), growth.conditions_at(around, spot, sky, plan.waters(spot)))
   })
+}
+
+// No pumpkin gained more than its gardener's own flowers could give it.
+pub spec fn grows_slowly(beds: [BedWeek]) -> Bool {
+  every bed in beds {
+    bed.after.pumpkin_pounds() <= bed.before.pumpkin_pounds() + growth.most_pounds_alone
+  }
 }
 
 pub spec fn can_cover(plot: Plot, filed: Plan?) -> Bool {
@@ -99,6 +127,11 @@ pub fn resolve(plots: [Plot], filed: [Plan?], sky: Sky) -> List<Report> {
         + result.sum(report => deals.paid_to(plot, report.paid))
   }
 
+  // A pumpkin only grows fast with a neighbor's flowers.
+  claim every plot in 0..plots.size {
+    grows_slowly(result[plot].beds) or has_flowers_next_door(result, plot)
+  }
+
   standing = filed.map(plan => plan else Plan {})
   spadework = List.filled_by(plots.size, plot => standing[plot].dig(plots[plot]))
   dug = spadework.map(work => work.plot)
@@ -114,6 +147,10 @@ pub fn resolve(plots: [Plot], filed: [Plan?], sky: Sky) -> List<Report> {
 
     invariant every done in 0..plot { reports[done].has_jobs_done(standing[done], plots[done]) }
     invariant every done in 0..plot { reports[done].coins == purses[done] + reports[done].sales() }
+    invariant every done in 0..plot {
+      grows_slowly(reports[done].beds) or is_beside_flowers(dug, done)
+    }
+
     invariant reports.map(report => report.paid) == due[..plot]
     invariant reports.sum(report => report.coins)
       == purses[..plot].sum() + reports.sum(report => report.sales())
@@ -125,6 +162,10 @@ pub fn resolve(plots: [Plot], filed: [Plan?], sky: Sky) -> List<Report> {
       beds: grow_plot(dug, plot, standing[plot], sky),
       coins: purses[plot] + work.pickings.sum(picking => picking.coins),
     })
+  }
+
+  prove every plot in 0..plots.size {
+    if is_beside_flowers(dug, plot) { has_flowers_next_door(reports, plot) }
   }
 
   prove every payment: Payment { is_due(payment, reports) == deals.is_owed(payment, dug) }
