@@ -26,6 +26,12 @@ claim before shed.save(_, now) inside shed.visit, shed.create {
 
 claim never uses files except [files.read, shed.visit, shed.create]
 
+// A week only closes, and a plan is only late, by the clock as it was read under the lock.
+claim before Clock.now inside shed.visit { shed.take_turn returned _ }
+claim before Season.catch_up(_, now) inside shed.visit { last Clock.now returned now }
+claim before Season.file(_, _, _, _, now) inside shed.visit { last Clock.now returned now }
+claim before Season.start(_, now) inside shed.visit { last Clock.now returned now }
+
 // Whichever command asks, a plan is only read or filed for the user who's running it.
 claim before Season.own_plan(game, seat, _) { is_callers(game, seat) }
 claim before Season.file(game, seat, _, _, _) { is_callers(game, seat) }
@@ -124,6 +130,10 @@ Late is Shown {
 
 // A plan names its week, so that one that's late can't be taken for the next week's.
 fn file_plan(folder: Path, name: Text?, week: WeekNumber, text: Str) -> Text {
+  claim before Season.file(_, _, filed_week, plan, _) {
+    filed_week == week and last notation.read_plan(text, _) returned plan
+  }
+
   var is_repeat = false
   visit = shed.visit(folder, (edit game, now) => {
     seat = my_seat(game, name)

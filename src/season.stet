@@ -73,6 +73,25 @@ pub type Season {
   // What happened in a week never changes.
   claim every method { keeps_history(old self, self) }
 
+  // The plots only change as a week closes, and its deadline never moves.
+  claim every method {
+    if (old self).has_started() and @weeks.size == old @weeks.size {
+      @plots == old @plots and @deadline == old @deadline
+    }
+  }
+
+  // A week is open for a whole round from when the one before it closed.
+  claim every method {
+    if old @weeks.size < @weeks.size < season_weeks {
+      @deadline == @weeks[@weeks.size - 1].closed + @round
+    }
+  }
+
+  // Nothing but filing and the deadline closes a week or touches its plans.
+  claim every pub method except [file, catch_up] {
+    @weeks.size == old @weeks.size and (old @filed).is_prefix_of(@filed)
+  }
+
 Season is Bytes { is_saved = true }
 
 pub fn Season.encode(self) -> List<u8> {
@@ -83,9 +102,12 @@ pub fn Season.encode(self) -> List<u8> {
 
 pub fn decode(saved: [u8]) -> Season? { bytes.try_decode<Season>(saved) }
 
-// The seed is part of the history, since an account works out its week's weather from it.
+// The seed and the gardeners are part of the history, since an account takes its weather and its
+// names from them. It also follows that a plot never passes to another user.
 pub spec fn keeps_history(was: Season, now: Season) -> Bool {
   was.seed == now.seed
+    and was.round == now.round
+    and was.gardeners.is_prefix_of(now.gardeners)
     and was.weeks.size <= now.weeks.size
     and every week in 0..was.weeks.size { identical(now.weeks[week], was.weeks[week]) }
 }
@@ -167,6 +189,8 @@ pub fn Season.join(edit self, gardener: Gardener) {
 }
 
 pub fn Season.start(edit self, now: Moment) {
+  claim if succeeds { @deadline == now + @round }
+
   if @has_started() { fail Refusal.already_started }
   if @gardeners.size < 2 { fail Refusal.too_few_gardeners }
 

@@ -101,6 +101,12 @@ pub data Visit { game: Season, now: Moment }
 // Takes a turn at the folder, resolves any week that's overdue, and then makes a change. Print only
 // after it returns, so that a stalled terminal doesn't hold up the other players.
 pub fn visit<E>(path: Path, change: fn(edit Season, Moment) fails E) -> Visit {
+  // Nobody is told of a season but the one that was loaded, or one that has since been saved.
+  claim if succeeds {
+    (last save(_, saved) returned _ and saved == result.game)
+      or (not save called and last load returned loaded and loaded == result.game)
+  }
+
   folder = io.Folder.open_to_edit(path) catch io.Error { reason: :missing, .. } {
     fail Trouble.no_season
   }
