@@ -32,7 +32,12 @@ claim before Season.catch_up(_, now) inside shed.visit { last Clock.now returned
 claim before Season.file(_, _, _, _, now) inside shed.visit { last Clock.now returned now }
 claim before Season.start(_, now) inside shed.visit { last Clock.now returned now }
 
-// Whichever command asks, a plan is only read or filed for the user who's running it.
+// Whichever command asks, a plot is only taken, and its plan only read or filed, for the user who's
+// running it.
+claim before Season.join(_, gardener) {
+  any Process.user returned user { gardener.user == user }
+}
+
 claim before Season.own_plan(game, seat, _) { is_callers(game, seat) }
 claim before Season.file(game, seat, _, _, _) { is_callers(game, seat) }
 claim before Season.say(game, seat, _) { is_callers(game, seat) }
@@ -195,7 +200,7 @@ fn news(visit: Visit, week: Int, name: Text?) -> Text {
 
 // With no week, it waits for whatever comes next: the season's start or the open week's end.
 fn wait(folder: Path, name: Text?, chosen: WeekNumber?) -> Text {
-  first = shed.look(folder).game
+  first = shed.watch(folder, _ => true).game  // Unlike a look, this outlasts a held lock.
   if name is not none { _ = my_seat(first, name) }
 
   awaits_start = chosen is none and not first.has_started()

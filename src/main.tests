@@ -121,6 +121,28 @@ test "whoever notices the deadline resolves the week, even with a late plan" wit
   })
 }
 
+test "a late plan is held against the whole of the one that counted in its own week"
+    with scenarios {
+  with_week_open(() => {
+    for command in [
+      "--as bob plan 1 hoe a, pay ann 1",
+      "--as bob plan 2 hoe b",
+      "--as ann plan 2 rest",
+    ] {
+      _ = fence(command)
+    }
+
+    late = refusal(3, "late: week 1 has closed, and your earlier plan counted: hoe a, pay ann 1")
+    for plan in ["hoe a", "pay ann 1", "hoe a, pay ann 2", "hoe b"] {
+      expect run_command("--as bob plan 1 {plan}") == late
+    }
+
+    expect fence("--as bob plan 1 hoe a, pay ann 1")
+      == "Week 1 has closed, and that's the plan that counted.\n"
+    expect fence("--as bob").contains("You have no plan yet.")
+  })
+}
+
 test "another user can't see or replace a plan" with scenarios {
   with_week_open(() => {
     not_yours = refusal(1, "that plot belongs to another user")
@@ -128,6 +150,19 @@ test "another user can't see or replace a plan" with scenarios {
     expect as_stranger("plan 1 rest") == refusal(1, "you have no plot here")
     expect as_stranger("").stdout.contains("Waiting for bob")
       and not as_stranger("").stdout.contains("sow")
+  })
+}
+
+test "two users each speak for the plot that they joined with" with scenarios {
+  scenarios.run(main, autostart: false, other_programs: _ => strangers_main(), () => {
+    for command in ["new --seed 1", "join ann"] { _ = fence(command) }
+    expect as_stranger("join bob").exit_code == 0 and as_stranger("start").exit_code == 0
+    expect as_stranger("plan 1 hoe b").stdout
+      == "Your sealed plan for week 1: hoe b\nWaiting for ann.\n"
+    expect run_command("--as bob") == refusal(1, "that plot belongs to another user")
+
+    account = fence("plan 1 hoe a")
+    expect account.contains("ann: hoe a\n") and account.contains("bob: hoe b\n")
   })
 }
 
@@ -240,6 +275,58 @@ test "the account tells each gardener what their neighbor did to them" with scen
   })
 }
 
+test "a week's account and its map read the same for the rest of the season" with scenarios {
+  with_week_open(() => {
+    var accounts = List<Text>()
+    for week in 1..=12 {
+      _ = fence("--as bob say Week {week}")
+      move_clock(24h)
+      accounts.push(fence("account"))
+    }
+
+    for at, account in accounts {
+      expect fence("account {at + 1}") == account
+      expect account.starts_with("Week {at + 1} was") and account.contains("in week {at + 1}:")
+      expect fence("wait {at + 1}").starts_with(account.cut_text("\nSaid").0)
+    }
+
+    expect fence("wait") == fence("wait 12")
+  })
+}
+
+test "the forecast is the weather that comes" with scenarios {
+  with_week_open(() => {
+    var forecast = "fair", seen = Set<Text>()
+    for week in 1..=12 {
+      outlook = fence("")
+          .lines()
+          .first_where(line => line.starts_with("Week "))
+          .map(line => Text(line))
+        else ""
+      move_clock(24h)
+      expect outlook.starts_with("Week {week} of 12 is {forecast}")
+      expect fence("account").starts_with("Week {week} was {forecast}.")
+      seen.add(forecast)
+
+      expect outlook.ends_with("Then comes the show.") == (week == 12)
+      forecast = outlook.cut_last(' ').1?.trim_suffix(".") else ""
+    }
+
+    expect seen.size == 3
+  })
+}
+
+test "the deadline that's shown is the one that counts" with scenarios {
+  with_week_open(() => {
+    move_clock(90m)
+    expect fence("").contains("or at 2027-03-02 09:00 UTC (in 22h 29m).")
+    move_clock(22h + 29m)
+    expect fence("").contains("Week 1 of 12")
+    move_clock(1m)
+    expect fence("").contains("or at 2027-03-03 09:00 UTC (in 23h 59m).")
+  })
+}
+
 test "the season ends with the show" with scenarios {
   with_week_open(() => {
     _ = fence("--as bob plan 1 sow pumpkin b1")
@@ -260,6 +347,7 @@ test "a pumpkin that has a neighbor's flowers all season wins a rosette" with sc
       (anns, bobs) = match week {
         1 => ("sow pumpkin c2, sow flowers c1", "sow flowers a2")
         7 => ("sow flowers c1", "sow flowers a2")
+        10 => ("", "sow tomato a3")
         else => ("", "")
       }
 
@@ -269,7 +357,7 @@ test "a pumpkin that has a neighbor's flowers all season wins a rosette" with sc
 
     expect fence("").lines().last_items(2) == [
       "1.  ann     99     10           0    54 lb  rosette +25, best in show +10",
-      "2.  bob     10     10           0     0 lb",
+      "2.  bob     25     10          15     0 lb",
     ]
   })
 }

@@ -24,3 +24,12 @@ test complaint {
   "pay ZOË -3"   => "expected a number of coins, but found \"-3\""
   "water a1"     => "expected column a, b or c, but found \"a1\""
 }
+
+test "a gardener can be paid by name, whatever letter is in it" {
+  for code in 0..0x3_0000 {
+    letter = Char.of(u32(code)) else continue
+    if not unicode.is_letter(letter) { continue }
+    name = "{letter}"
+    expect read_plan("pay {name} 1", [name]).payments == [Payment { to: 0, coins: 1 }]
+  }
+}

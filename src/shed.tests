@@ -5,7 +5,7 @@
 import sim
 import tasks
 import server/scenarios {
-  check_all_or_nothing, check_concurrent, move_clock, power_loss, run_command,
+  check_all_or_nothing, check_concurrent, move_clock, power_loss, run_command, start_command,
 }
 import ./main
 
@@ -15,7 +15,7 @@ fn run_all(commands: [Str]) {
 
 // Only Cat has yet to file for week 1.
 fn with_one_to_file(scene: fn()) {
-  scenarios.run(main.main, autostart: false, () => {
+  scenarios.run(main.main, autostart: false, other_programs: _ => suspended_player(), () => {
     run_all(["new --seed 1", "join ann", "join bob", "join cat", "start"])
     run_all(["--as ann plan 1 sow beans c2", "--as bob plan 1 sow tomato a2, pay ann 3"])
     scene()
@@ -71,6 +71,46 @@ test "a replacement that races the last plan counts, or is reported as late" wit
     expect results[0].exit_code
       == if account.contains("ann: sow flowers c2, pay bob 1\n") { 0 } else { 3 }
     expect results[2].exit_code == if account.contains("bob: hoe a\n") { 0 } else { 3 }
+  })
+}
+
+test "of two seasons that are begun at once, one is refused" with scenarios {
+  scenarios.run(main.main, autostart: false, () => {
+    check_concurrent("new --seed 1", "new --seed 2", busy: ["holding the folder"])
+  })
+}
+
+// Another player's program, which is suspended for a minute while it has the lock.
+fn suspended_player() -> u8 {
+  _turn = take_turn(io.Folder.open_to_edit(".")) catch _ { return 1 }
+  _ = tasks.sleep(1m)
+  0
+}
+
+test "a command gives up on a held lock after 15 seconds, but `wait` keeps trying" with scenarios {
+  with_one_to_file(() => {
+    waiter = start_command("wait")
+    expect waiter.wait_for_exit(1s) is none
+
+    suspended = start_command("", program: "suspended")
+    expect suspended.wait_for_exit(1s) is none
+    filer = start_command(last_plan)
+    expect filer.wait_for_exit(14s) is none and filer.wait_for_exit(2s) == 4
+
+    expect suspended.wait_for_exit(1m) == 0 and waiter.wait_for_exit(1s) is none
+    run_all([last_plan])
+    expect waiter.wait_for_exit(1s) == 0
+  })
+}
+
+test "`wait` can begin while the lock is held" with scenarios {
+  with_one_to_file(() => {
+    suspended = start_command("", program: "suspended")
+    expect suspended.wait_for_exit(1s) is none
+    waiter = start_command("wait")
+    expect suspended.wait_for_exit(1m) == 0 and waiter.wait_for_exit(1s) is none
+    run_all([last_plan])
+    expect waiter.wait_for_exit(1s) == 0
   })
 }
 

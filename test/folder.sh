@@ -10,6 +10,11 @@ mkdir -m 770 lane
 (umask 077; "$PROGRAM" -f lane new; "$PROGRAM" -f lane join ann) > out
 [ "$(stat -c %a lane/season lane/.lock | tr '\n' ' ')" = "644 666 " ] || fail "wrong modes"
 
+# Only a folder that others can't write to gets advice on sharing it.
+if grep -q 'write permission' out; then fail "advice on a folder that's shared"; fi
+mkdir -m 755 private
+"$PROGRAM" -f private new | grep -q 'write permission'
+
 mkdir -m 1777 sticky
 refuses -f sticky new
 grep -q sticky err
