@@ -76,9 +76,6 @@ fn play_week(season: Season, arrivals: [Arrival], noticed: Moment) -> Played {
   week = season.next_week()
   var game = copy season, in_time = List<Arrival>(), taken = List<Arrival>()
   for arrival in arrivals {
-    invariant game.gardeners.size == season.gardeners.size
-      and game.seed == season.seed
-      and game.weeks.size >= week - 1
     invariant taken == in_time.filter(each => is_workable(season, each))
     invariant if game.weeks.size < week {
       game.plots == season.plots

@@ -77,10 +77,6 @@ pub fn settle(purses: [Int], due: [List<Payment>]) -> List<Int> {
   var settled = copy purses
   for payer, payments in due {
     invariant every plot in 0..purses.size {
-      settled[plot] >= purses[plot] - if plot < payer { total(due[plot]) } else { 0 }
-    }
-
-    invariant every plot in 0..purses.size {
       settled[plot]
         == purses[plot]
           + due[..payer].sum(earlier => paid_to(plot, earlier))

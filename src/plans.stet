@@ -100,6 +100,7 @@ pub fn Plan.problem(self, plot: Plot) -> Problem? {
       spadework.plot.bed(spot) == bed_after(@jobs[..at], plot, spot)
     }
 
+    // Every job so far has found its bed as it needs it.
     invariant can_all_be_done(@jobs[..at], plot)
 
     if job.problem(spadework.plot) is some(problem) { return problem }
@@ -149,6 +150,7 @@ pub fn Plan.dig(self, plot: Plot) -> Spadework {
       spadework.plot.bed(spot) == bed_after(@jobs[..at], plot, spot)
     }
 
+    // All that's been picked so far is on its way to market.
     invariant spadework.pickings == harvest(@jobs[..at], plot)
 
     spadework.do_job(job)

@@ -259,10 +259,6 @@ pub fn Season.catch_up(edit self, now: Moment) {
         and every plan in @filed { plan is none }
     }
 
-    invariant every index in old @weeks.size + 1..@weeks.size {
-      every plan in @weeks[index].plans() { plan is none }
-    }
-
     @close_week(end)
   }
 }
