@@ -18,6 +18,8 @@
 5. Nobody else sees or replaces my plan while the week is open.
 6. Paying a neighbor neither makes nor loses coins, and nobody ends up in debt.
 7. Nobody grows a prize pumpkin without a neighbor's flowers.
+8. Two copies of the game that accept the same season play by the same rules.
+9. The account tells me truly whose beans, flowers or weeds reached my beds.
 
 ## Other rules
 RULES.txt has the rules of play.

@@ -38,25 +38,51 @@ Plans are sealed as an envelope is. No command shows or replaces another user's,
 write to the folder could cheat with a program of their own.
 
 ## What's proved
-- A plan that's taken is recorded whole, for the week that it names, and leaves the others' alone.
-  One that's refused changes nothing. It's late just if its week has closed or its deadline has come.
-- Filing closes the week just if everyone else has filed. Otherwise a week closes as of its deadline,
-  and only once that has come.
-- If two gardeners' first plans for a week are both in time, swapping their arrival leaves exactly
-  the same season. The code that resolves a week is given neither the time nor the user.
-- No command saves a season that has lost or altered a resolved week of the one that it loaded.
-- Payments neither make nor lose coins, and nobody is ever in debt.
-- A user is only given the right to read and file plans for a plot that they joined with.
-- Without a neighbor's pollen, a week's growth adds at most 3 pounds to a pumpkin, and twelve of
-  those are short of a rosette.
+These hold for every command that runs to its end. That none crashes is only tested.
+
+- **A plan counts whole.** One that's taken is recorded for the week that it names, and leaves the
+  others' alone. One that's refused changes nothing. It stays workable whatever the others plan, and
+  when its week closes, every job is done and every payment whose terms are met is made. It counts
+  in no later week. Reading a plan from its words is only tested.
+- **Closing a week.** Filing closes it just if everyone else has filed. Otherwise it closes as of its
+  deadline, once that has come by the clock as it's read after taking the lock. A deadline never
+  moves, and a plan is late just if its week has closed or its deadline has come.
+- **Order.** However many plans and replacements arrive for a week, in whatever order, it resolves
+  from each gardener's latest workable plan that wasn't late, the plots and the sky, and from nothing
+  else. Order can make a plan late, as when a replacement comes after the last plan, but it can't get
+  one for that week refused in any other way. The proof takes the plans one at a time, so it relies
+  on the lock.
+- **History.** No command saves a season that has lost or altered a resolved week, the seed or a
+  gardener of the one that it loaded. A visit to the folder ends with the season that it loaded, or
+  with one that it has saved.
+- **Coins.** A purse changes by just its sales and the payments made from it and to it. Payments
+  neither make nor lose coins, and nobody is ever in debt.
+- **Sealed plans.** No command asks the season for a plot's plan, or files one, unless the user who's
+  running it joined with that plot. The accounts, the show, the talk, the week's outlook and the
+  others' own plans read the same whatever is in an open plan. That the commands print nothing else
+  about it is only tested.
+- **Rosettes.** Nobody wins one unless a plot beside theirs had flowers in some week of the season.
+  That one can be won is only tested.
+
+The proofs share some small definitions with the code, such as when a crop is ripe and what a bed
+holds, so those are only tested too.
 
 ## What's only tested
 - That the lock and the save make each change happen once or not at all. That's tried with simulated
   races, kills, power cuts and failing disks, and with sixteen real processes that are killed at
   random.
-- Growth, shade, pollen, weeds and which payments fall due, against a separate model over whole
-  seasons. Reading plans, the map, the accounts and the show have examples.
-- That no command shows another user's plan. The other user is a simulated one, and the files' modes
-  are checked on a real disk. Neither real separate accounts nor a network mount has been tried.
+- That copies with the same rules number play alike. Each number has a fingerprint of 2,424 skies,
+  every kind of bed in every kind of week, 30 whole seasons and three shows. A change that touches
+  none of those would get past it.
+- Growth, shade, pollen and weeds, against a separate model over whole seasons.
+- That every line of an account names the true cause, against a model that looks at the beds.
+- That nothing a command tells another user depends on what's in an open plan. Every command is run
+  on two seasons that differ only in that, by a neighbor and by a stranger. They're simulated users,
+  and the files' modes are checked on a real disk. Neither real separate accounts nor a network mount
+  has been tried.
+- Reading plans, the answer to a late one, the map, the forecast and the show's scores, by examples.
 
-A checksum on the saved season, and the version of the rules that wrote it, are checked at each read.
+## What's checked as it runs
+Each read checks the season's checksum and its rules number. It also checks that nobody is in debt,
+that each standing plan is workable, and that no pumpkin is ahead of 3 pounds a week unless a
+neighbor has had flowers.
