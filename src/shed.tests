@@ -5,7 +5,8 @@
 import sim
 import tasks
 import server/scenarios {
-  check_all_or_nothing, check_concurrent, move_clock, power_loss, run_command, start_command,
+  check_all_or_nothing, check_concurrent, move_clock, power_loss, remove_file, run_command,
+  start_command,
 }
 import ./main
 
@@ -134,5 +135,22 @@ test "a replacement that's paused while the deadline passes counts, or is report
     account = run_command("account").stdout
     expect result.exit_code == if account.contains("ann: sow beans c2\n") { 3 } else { 0 }
     if noticed is some(seen) { expect seen.exit_code == 4 or seen.stdout == account }
+  })
+}
+
+test "a week stays resolved if someone deletes the lock of a paused replacement" with scenarios {
+  with_one_to_file(() => {
+    (_, seen) = sim.pause_at_file_operation(
+      each(1..=40),
+      1h,
+      () => run_command(replacement),
+      _ => {
+        remove_file(".lock")
+        run_all([last_plan])
+        run_command("account 1")
+      },
+    )
+
+    if seen is some(account) { expect run_command("account 1") == account }
   })
 }
