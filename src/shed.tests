@@ -15,16 +15,21 @@ fn run_all(commands: [Str]) {
 }
 
 // Only Cat has yet to file for week 1.
+fn leave_one_to_file() {
+  run_all(["new --seed 1", "join ann", "join bob", "join cat", "start"])
+  run_all(["--as ann plan 1 sow beans c2", "--as bob plan 1 sow tomato a2, pay ann 3"])
+}
+
 fn with_one_to_file(scene: fn()) {
   scenarios.run(main.main, autostart: false, other_programs: _ => suspended_player(), () => {
-    run_all(["new --seed 1", "join ann", "join bob", "join cat", "start"])
-    run_all(["--as ann plan 1 sow beans c2", "--as bob plan 1 sow tomato a2, pay ann 3"])
+    leave_one_to_file()
     scene()
   })
 }
 
 const replacement = "--as ann plan 1 sow flowers c2, pay bob 1"
 const last_plan = "--as cat plan 1 sow pumpkin a1"
+const gave_way: List<Text> = ["holding the folder"]
 
 test "whatever fails, the last plan resolves the week or isn't filed" with scenarios {
   with_one_to_file(() => check_all_or_nothing(last_plan, reads: ["account 1", "account 2"]))
@@ -77,7 +82,7 @@ test "a replacement that races the last plan counts, or is reported as late" wit
 
 test "of two seasons that are begun at once, one is refused" with scenarios {
   scenarios.run(main.main, autostart: false, () => {
-    check_concurrent("new --seed 1", "new --seed 2", busy: ["holding the folder"])
+    check_concurrent("new --seed 1", "new --seed 2", busy: gave_way)
   })
 }
 
@@ -152,5 +157,45 @@ test "a week stays resolved if someone deletes the lock of a paused replacement"
     )
 
     if seen is some(account) { expect run_command("account 1") == account }
+  })
+}
+
+// Deletes the lock first, so that it keeps nobody out.
+fn lock_breaker() -> u8 {
+  io.remove(lock_name) catch _ { return 1 }
+  main.main()
+}
+
+test "even with no lock, two commands act in turn, or one gives way" with scenarios {
+  commands = [replacement, last_plan, "--as bob say Deal"]
+  scenarios.run(lock_breaker, autostart: false, () => {
+    leave_one_to_file()
+    check_concurrent(each(commands), each(commands), reads: ["--as ann", "account"], busy: gave_way)
+  })
+}
+
+test "even with no lock, one of two seasons that are begun at once is refused" with scenarios {
+  scenarios.run(lock_breaker, autostart: false, () => {
+    check_concurrent("new --seed 1", "new --seed 2", busy: gave_way)
+  })
+}
+
+test "even with no lock, just the commands that succeed count, however they overlap"
+    with scenarios {
+  scenarios.run(lock_breaker, autostart: false, () => {
+    leave_one_to_file()
+    commands: [Str] = [replacement, last_plan, "--as bob plan 1 hoe a"]
+    results = simulate(only: [:slow], () => tasks.map(commands, command => run_command(command)))
+    expect results.all(
+      result => result.exit_code == 0
+        or result.exit_code == 3
+        or result.stderr.contains(gave_way[0])
+    )
+
+    expect (run_command("account").exit_code == 0) == (results[1].exit_code == 0)
+    run_all([last_plan])
+    account = run_command("account 1").stdout
+    expect account.contains("ann: sow flowers c2, pay bob 1\n") == (results[0].exit_code == 0)
+    expect account.contains("bob: hoe a\n") == (results[2].exit_code == 0)
   })
 }
