@@ -35,7 +35,8 @@ RULES.txt has the rules of play.
 - A gardener who files nothing does nothing that week. Their crops and weeds still grow.
 - Gardeners who tie share a place, and each gets the whole prize for best in show.
 - Anyone who can open the folder may look at the map and the accounts, without joining.
-- A command gives up if another holds the lock for 15 seconds, but `wait` keeps trying.
+- A command gives up if another holds the lock for 15 seconds, but `wait` keeps trying. It's safe to
+  delete `.lock` then. Of two commands that overlap, one may have to be run again.
 - A folder holds one season. A sticky one, such as /tmp itself, is refused, since players couldn't
   replace each other's saves there.
 - A season that's damaged, or was written under other rules, is refused and left as it is.

@@ -19,9 +19,8 @@ import ./show { season_weeks }
 import ./status
 
 // No command replaces the season with one that has lost or altered a resolved week.
-claim before shed.save(_, now) inside shed.visit, shed.create {
-  (last shed.load returned was and season.keeps_history(was, now))
-    or last io.Folder.exists(_, _) returned false
+claim before shed.replace_season(_, was, now) inside shed.visit, shed.create {
+  if was is some(earlier) { season.keeps_history(earlier, now) }
 }
 
 claim never uses files except [files.read, shed.visit, shed.create]

@@ -1,5 +1,5 @@
-// The shared folder. A whole game is one file, which is only read or replaced under a lock, so a
-// change happens at a single rename, or not at all.
+// The shared folder. A whole game is one file, so a change happens at a single rename, or not at
+// all. Commands take turns by a lock, but any player can delete that, so `save` doesn't rely on it.
 //
 // Whoever may write to the folder may play. Other players can plant links there, so every name goes
 // through an `io.Folder`, which follows none.
@@ -12,7 +12,7 @@ import unix { Process }
 import ./season { Season }
 
 const season_name = "season"
-const draft_name = ".season.draft"
+const draft_prefix = ".season.draft"
 const lock_name = ".lock"
 
 // These are set whatever the umask is, or one careful player would shut the others out.
@@ -60,27 +60,57 @@ fn take_turn(folder: io.Folder) -> io.File {
 }
 
 fn load(folder: io.Folder) -> Season {
+  contents = folder.read(season_name)
+
   // The last writer may have died between its rename and its sync. Nobody may be told of a week
   // that a power cut could still undo.
   folder.sync()
 
-  contents = folder.read(season_name)
   rest = contents.strip_prefix(header) else fail Trouble.other_rules
   if rest.size < 32 or sha256.sha256(rest[32..]) != rest[..32] { fail Trouble.damaged }
   season.decode(rest[32..]) else fail Trouble.damaged
 }
 
+// Puts `game` in the place of `was`, which is none for a new season. It gives way to a command
+// that has saved since, or has taken away its draft.
+fn save(folder: io.Folder, was: read Season?, game: Season) {
+  replace_season(folder, was, game) catch io.Error { reason: :missing, .. } { fail Trouble.busy }
+}
+
 // `Folder.save` won't do here, since the old file and any abandoned draft may be another user's.
-fn save(folder: io.Folder, game: Season) {
+fn replace_season(folder: io.Folder, was: read Season?, game: Season) {
   claim before io.Folder.rename(_, _, _, _, _) { io.File.sync returned _ }
+  claim before io.Folder.rename(_, _, _, _, _) {
+    if was is some(expected) {
+      last load returned found and found == expected
+    } else {
+      last io.Folder.exists(_, season_name) returned false
+    }
+  }
+
+  name = "{draft_prefix}.{Random.below(Int.max_value()).hex(16)}"
+  draft = folder.create_new(name, replacing: none)
+  file_details.set_metadata(draft, mode: season_mode)
+
+  // Each save makes its draft, removes the others', and only then looks at the season. So of two
+  // that overlap, the later one either sees the other's season or has taken away its draft.
+  for other in folder.list_names() {
+    if other.starts_with(draft_prefix) and other != name { folder.remove(other, durable: false) }
+  }
+
+  current = if folder.exists(season_name) { some(load(folder)) } else { none }
+  if current != was {
+    folder.remove(name, durable: false)
+    fail Trouble.busy
+  }
 
   body = game.encode()
-  folder.remove(draft_name, durable: false)
-  draft = folder.create_new(draft_name, replacing: none)
-  file_details.set_metadata(draft, mode: season_mode)
   draft.add(concat([header, sha256.sha256(body), body]))
   draft.sync()
-  folder.rename(draft_name, season_name) catch e { fail Trouble.unsure("{e}") }
+  folder.rename(name, season_name) catch e {
+    if e.reason is :missing { fail e }
+    fail Trouble.unsure("{e}")
+  }
 }
 
 // Begins a season, and returns whether other users may write to its folder.
@@ -91,7 +121,7 @@ pub fn create(path: Path, game: Season) -> Bool {
 
   _turn = take_turn(folder)
   if folder.exists(season_name) { fail Trouble.has_season }
-  save(folder, game)
+  save(folder, none, game)
   (mode & 0o022) != 0
 }
 
@@ -103,7 +133,7 @@ pub data Visit { game: Season, now: Moment }
 pub fn visit<E>(path: Path, change: fn(edit Season, Moment) fails E) -> Visit {
   // Nobody is told of a season but the one that was loaded, or one that has since been saved.
   claim if succeeds {
-    (last save(_, saved) returned _ and saved == result.game)
+    (last save(_, _, saved) returned _ and saved == result.game)
       or (not save called and last load returned loaded and loaded == result.game)
   }
 
@@ -119,13 +149,14 @@ pub fn visit<E>(path: Path, change: fn(edit Season, Moment) fails E) -> Visit {
   // The clock is read under the lock, so a plan that waited past the deadline is late.
   now = Clock.now()
   if game.is_overdue(now) {
+    overdue = copy game
     game.catch_up(now)
-    save(folder, game)
+    save(folder, overdue, game)
   }
 
   unchanged = copy game
   change(edit game, now)
-  if game != unchanged { save(folder, game) }
+  if game != unchanged { save(folder, unchanged, game) }
   Visit { game, now }
 }
 

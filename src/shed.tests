@@ -6,7 +6,7 @@ import sim
 import tasks
 import server/scenarios {
   check_all_or_nothing, check_concurrent, move_clock, power_loss, remove_file, run_command,
-  start_command,
+  set_disk_fault, start_command,
 }
 import ./main
 
@@ -197,5 +197,28 @@ test "even with no lock, just the commands that succeed count, however they over
     account = run_command("account 1").stdout
     expect account.contains("ann: sow flowers c2, pay bob 1\n") == (results[0].exit_code == 0)
     expect account.contains("bob: hoe a\n") == (results[2].exit_code == 0)
+  })
+}
+
+test "even with no lock, a command never saves the draft that another left unfinished"
+    with scenarios {
+  scenarios.run(lock_breaker, autostart: false, () => {
+    leave_one_to_file()
+    operation = each(1..=60)
+    (result, other) = sim.pause_at_file_operation(
+      operation,
+      1h,
+      () => run_command(replacement),
+      _ => {
+        set_disk_fault(:full)
+        expect run_command(last_plan).exit_code == 4
+        set_disk_fault(:ok)
+      },
+    )
+
+    if operation == 60 { expect other is none }  // So no operation was left out.
+    run_all([last_plan])
+    plan = if result.exit_code == 0 { "sow flowers c2, pay bob 1" } else { "sow beans c2" }
+    expect run_command("account").stdout.contains("ann: {plan}\n")
   })
 }

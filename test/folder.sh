@@ -31,6 +31,9 @@ ln -sf ../diary lane/.lock
 refuses -f lane join dan
 [ "$(cat diary) $(stat -c %a diary)" = "mine 600" ] || fail "the diary was changed"
 
+# Abandoned drafts don't pile up.
+[ "$(LC_ALL=C ls -A lane | tr '\n' ' ')" = ".lock season " ] || fail "a draft was left"
+
 # The lock comes back if someone tidies it away.
 rm lane/.lock
 "$PROGRAM" -f lane | grep -q cat
