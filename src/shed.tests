@@ -222,3 +222,11 @@ test "even with no lock, a command never saves the draft that another left unfin
     expect run_command("account").stdout.contains("ann: {plan}\n")
   })
 }
+
+test "whatever fails, a private umask leaves no lock that shuts the others out" with scenarios {
+  scenarios.run(main.main, autostart: false, () => {
+    scenarios.main_host().edit_disk(disk => { disk.default_umask = 0o077 })
+    _ = simulate(except: [:clock_jump], () => run_command("new"))
+    if file_details.metadata(lock_name, follow: false) is some(lock) { expect lock.mode == 0o666 }
+  })
+}

@@ -31,6 +31,12 @@ ln -sf ../diary lane/.lock
 refuses -f lane join dan
 [ "$(cat diary) $(stat -c %a diary)" = "mine 600" ] || fail "the diary was changed"
 
+# Nor is a file that's been moved to the lock's name opened up to the other players.
+rm lane/.lock
+mv diary lane/.lock
+"$PROGRAM" -f lane > out
+[ "$(cat lane/.lock) $(stat -c %a lane/.lock)" = "mine 600" ] || fail "the diary was opened up"
+
 # Abandoned drafts don't pile up.
 [ "$(LC_ALL=C ls -A lane | tr '\n' ' ')" = ".lock season " ] || fail "a draft was left"
 
