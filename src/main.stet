@@ -1,6 +1,7 @@
 // The command line. A command visits the shared folder, and prints once it has left.
 import bytes
 import cli
+import file_details
 import io
 import settings
 import system
@@ -24,6 +25,16 @@ claim before shed.replace_season(_, was, now) inside shed.visit, shed.create {
 }
 
 claim never uses files except [files.read, shed.visit, shed.create]
+
+// A file that's found in the folder could be any of the user's. So a command only writes to one
+// that it has just made, or changes the mode of one.
+claim before file_details.set_metadata<io.File>(file) { is_new(file) }
+claim before file_details.set_metadata<io.Folder>(_) { false }
+claim before io.File.add(file) { is_new(file) }
+
+spec fn is_new(file: io.File) -> Bool {
+  any io.Folder.create_new returned made { identical(made, file) }
+}
 
 // A week only closes, and a plan is only late, by the clock as it was read under the lock.
 claim before Clock.now inside shed.visit { shed.take_turn returned _ }
