@@ -29,8 +29,8 @@ claim never uses files except [files.read, shed.visit, shed.create]
 // A file that's found in the folder could be any of the user's. So a command only writes to one
 // that it has just made, or changes the mode of one.
 claim before file_details.set_metadata<io.File>(file) { is_new(file) }
-claim before file_details.set_metadata<io.Folder>(_) { false }
 claim before io.File.add(file) { is_new(file) }
+claim never uses file_details.set_metadata except [shed.new_draft]
 
 spec fn is_new(file: io.File) -> Bool {
   any io.Folder.create_new returned made { identical(made, file) }

@@ -8,7 +8,6 @@ import file_watch
 import io
 import sha256
 import tasks
-import unix { Process }
 import ./season { Season }
 
 const season_name = "season"
@@ -44,15 +43,33 @@ Trouble is Shown {
   }
 }
 
+// An empty file, under a name that no other command uses.
+data Draft { name: Text, file: io.File }
+
+fn new_draft(folder: io.Folder, mode: Int) -> Draft {
+  name = "{draft_prefix}.{Random.below(Int.max_value()).hex(16)}"
+  file = folder.create_new(name, replacing: none)
+  file_details.set_metadata(file, mode: mode)
+  Draft { name, file }
+}
+
+// The lock only gets its name once it has its mode, so that a crash can't shut the others out.
+fn make_lock(folder: io.Folder) {
+  draft = new_draft(folder, lock_mode)
+  draft.file.sync()
+  folder.rename_new(draft.name, lock_name) catch io.Error { reason: :exists, .. } {
+    folder.remove(draft.name, durable: false)
+  }
+}
+
 // The kernel releases the lock when the result is dropped or the process dies. It's on a file
 // because a lock on a folder doesn't reach other machines that mount it.
 fn take_turn(folder: io.Folder) -> io.File {
-  lock = folder.open_to_write(lock_name, durable: false)
-  details = file_details.metadata_of(lock)
-
-  // A second link could be to any file of this user's.
-  if details.mode != lock_mode and details.user == Process.user() and details.links == 1 {
-    file_details.set_metadata(lock, mode: lock_mode)
+  lock = {
+    if not folder.exists(lock_name) { make_lock(folder) }
+    folder.open_to_write(lock_name, create: false)
+  } catch io.Error { reason: :missing, .. } {
+    fail Trouble.busy  // Somebody has just removed the lock, or its draft.
   }
 
   lock.lock(wait: patience) catch io.Error { reason: :busy, .. } { fail Trouble.busy }
@@ -88,26 +105,26 @@ fn replace_season(folder: io.Folder, was: read Season?, game: Season) {
     }
   }
 
-  name = "{draft_prefix}.{Random.below(Int.max_value()).hex(16)}"
-  draft = folder.create_new(name, replacing: none)
-  file_details.set_metadata(draft, mode: season_mode)
+  draft = new_draft(folder, season_mode)
 
   // Each save makes its draft, removes the others', and only then looks at the season. So of two
   // that overlap, the later one either sees the other's season or has taken away its draft.
   for other in folder.list_names() {
-    if other.starts_with(draft_prefix) and other != name { folder.remove(other, durable: false) }
+    if other.starts_with(draft_prefix) and other != draft.name {
+      folder.remove(other, durable: false)
+    }
   }
 
   current = if folder.exists(season_name) { some(load(folder)) } else { none }
   if current != was {
-    folder.remove(name, durable: false)
+    folder.remove(draft.name, durable: false)
     fail Trouble.busy
   }
 
   body = game.encode()
-  draft.add(concat([header, sha256.sha256(body), body]))
-  draft.sync()
-  folder.rename(name, season_name) catch e {
+  draft.file.add(concat([header, sha256.sha256(body), body]))
+  draft.file.sync()
+  folder.rename(draft.name, season_name) catch e {
     if e.reason is :missing { fail e }
     fail Trouble.unsure("{e}")
   }
