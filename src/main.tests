@@ -416,3 +416,12 @@ test "the rules need no season, and their sample plans can be filed" with scenar
     }
   })
 }
+
+test "a last plan from a clock that's far behind doesn't end the season" with scenarios {
+  with_week_open(() => {
+    move_clock(-30 * 24h)
+    _ = fence("--as bob plan 1 rest")
+    move_clock(30 * 24h)
+    expect fence("").contains("Week 2 of 12")
+  })
+}
