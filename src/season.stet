@@ -87,6 +87,11 @@ pub type Season {
     }
   }
 
+  // Whatever a clock says, no week is due before the deadline that everyone was last shown.
+  claim every method {
+    if old @deadline is some(shown) and @deadline is some(end) { shown <= end }
+  }
+
   // Nothing but filing and the deadline closes a week or touches its plans.
   claim every pub method except [file, catch_up] {
     @weeks.size == old @weeks.size and (old @filed).is_prefix_of(@filed)
