@@ -29,7 +29,8 @@ RULES.txt has the rules of play.
   line, with no control characters.
 - A week stays open for 24 hours, or for `--round`, which is from a second to a year.
 - A plan is late from the very moment of the deadline, by the clock as it's read once the command has
-  the lock. A clock that's set back doesn't reopen a week that has resolved.
+  the lock. A clock that's set back doesn't reopen a week that has resolved, and if it shows a time
+  before the week opened, the last plan closes the week as of its opening.
 - Sending the very plan that counted in a closed week succeeds, and says so, so it's safe to repeat
   a command that was cut off.
 - A gardener who files nothing does nothing that week. Their crops and weeds still grow.

@@ -206,10 +206,13 @@ pub fn Season.say(edit self, seat: Seat, remark: Remark) {
   @notices.push(Notice { week: @next_week(), plot: seat.plot, remark })
 }
 
+// When the open week began.
+fn Season.opened(self) -> Moment? { (try @deadline) - @round }
+
 // The only place where a week resolves. The result depends on the plots, the plans and the sky, and
 // neither on the time nor on who is asking.
 fn Season.close_week(edit self, at: Moment) {
-  proved require @deadline is not none
+  proved require @opened() is some(opening) and opening <= at
   claim @weeks == old @weeks + [Week { closed: at, reports: (old self).outcome() }]
   claim @plots == (old self).outcome().map(report => report.plot())
   claim every plan in @filed { plan is none }
@@ -313,7 +316,7 @@ pub fn Season.file(edit self, seat: Seat, week: Int, plan: Plan, now: Moment) {
     if @weeks.size < week {
       @filed == standing and @plots == old @plots and @deadline == old @deadline
     } else {
-      @weeks[week - 1].closed == now
+      @weeks[week - 1].closed == max(now, (old self).opened() else now)
         and (old self).resolves_to(@weeks[week - 1].reports)
         and @weeks[week - 1].plans() == standing
         and every open in @filed { open is none }
@@ -331,11 +334,14 @@ pub fn Season.file(edit self, seat: Seat, week: Int, plan: Plan, now: Moment) {
 
   if week <= @weeks.size or (week == @next_week() and @is_overdue(now)) { fail Refusal.late }
   if not @has_started() { fail Refusal.not_started }
-  if week > @next_week() or @deadline is none { fail Refusal.not_open_yet }
+  if week > @next_week() { fail Refusal.not_open_yet }
+  opening = @opened() else fail Refusal.not_open_yet
   if plan.problem(@plots[seat.plot]) is some(problem) { fail problem }
 
   @filed[seat.plot] = plan
-  if @filed.all(filed => filed is not none) { @close_week(now) }
+
+  // A clock that's behind can't close a week before it opened.
+  if @filed.all(filed => filed is not none) { @close_week(max(now, opening)) }
 }
 
 spec fn Season.has_closed(self, week: Int, now: Moment) -> Bool {
