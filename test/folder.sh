@@ -18,6 +18,9 @@ mkdir -m 755 private
 mkdir -m 1777 sticky
 refuses -f sticky new
 grep -q sticky err
+chmod 1777 private
+refuses -f private join ann
+grep -q sticky err
 
 # A planted link doesn't lead to a player's own files.
 echo mine > diary
