@@ -243,6 +243,14 @@ test "every command is probed for a leak" with scenarios {
   })
 }
 
+test "every command that uses the folder refuses a sticky one" with scenarios {
+  with_week_open(() => {
+    file_details.chmod(".", 0o1777)
+    command = start_command("--as ann {each(probes.filter(probe => probe != "rules"))}")
+    expect command.wait_for_exit(1s) == 4 and command.stderr().contains("sticky")
+  })
+}
+
 test "the account tells each gardener what their neighbor did to them" with scenarios {
   with_lobby(() => {
     _ = fence("start")
