@@ -65,6 +65,8 @@ fn make_lock(folder: io.Folder) {
 // The kernel releases the lock when the result is dropped or the process dies. It's on a file
 // because a lock on a folder doesn't reach other machines that mount it.
 fn take_turn(folder: io.Folder) -> io.File {
+  if (file_details.metadata_of(folder).mode & sticky_bit) != 0 { fail Trouble.sticky }
+
   lock = {
     if not folder.exists(lock_name) { make_lock(folder) }
     folder.open_to_write(lock_name, create: false)
@@ -133,13 +135,10 @@ fn replace_season(folder: io.Folder, was: read Season?, game: Season) {
 // Begins a season, and returns whether other users may write to its folder.
 pub fn create(path: Path, game: Season) -> Bool {
   folder = io.Folder.open_or_create(path)
-  mode = file_details.metadata_of(folder).mode
-  if (mode & sticky_bit) != 0 { fail Trouble.sticky }
-
   _turn = take_turn(folder)
   if folder.exists(season_name) { fail Trouble.has_season }
   save(folder, none, game)
-  (mode & 0o022) != 0
+  (file_details.metadata_of(folder).mode & 0o022) != 0
 }
 
 // The season as a visit left it, and the time that the visit went by.
