@@ -20,6 +20,8 @@ pub data Week { closed: Moment, reports: List<Report> }
 
 spec fn Week.plans(self) -> [Plan?] { @reports.map(report => report.plan) }
 
+spec fn Week.plots(self) -> [Plot] { @reports.map(report => report.plot()) }
+
 spec fn had_flowers_next_door(weeks: [Week], plot: Size) -> Bool {
   any past in weeks { week.has_flowers_next_door(past.reports, plot) }
 }
@@ -80,6 +82,11 @@ pub type Season {
     }
   }
 
+  // The plots and purses are then just as its reports say.
+  claim every method {
+    if old @weeks.size < @weeks.size { @plots == @weeks[@weeks.size - 1].plots() }
+  }
+
   // A week is open for a whole round from when the one before it closed.
   claim every method {
     if old @weeks.size < @weeks.size < season_weeks {
@@ -92,9 +99,11 @@ pub type Season {
     if old @deadline is some(shown) and @deadline is some(end) { shown <= end }
   }
 
-  // Nothing but filing and the deadline closes a week or touches its plans.
+  // Nothing but filing and the deadline closes a week, or touches a plan or a plot.
   claim every pub method except [file, catch_up] {
-    @weeks.size == old @weeks.size and (old @filed).is_prefix_of(@filed)
+    @weeks.size == old @weeks.size
+      and (old @filed).is_prefix_of(@filed)
+      and (old @plots).is_prefix_of(@plots)
   }
 
 Season is Bytes { is_saved = true }
@@ -255,6 +264,11 @@ pub fn Season.catch_up(edit self, now: Moment) {
 
   claim every index in old @weeks.size + 1..@weeks.size {
     every plan in @weeks[index].plans() { plan is none }
+  }
+
+  // Each of those later weeks begins with the plots that the one before it left.
+  claim every index in old @weeks.size + 1..@weeks.size {
+    week.is_outcome(@weeks[index].reports, @weeks[index - 1].plots(), @sky(index + 1))
   }
 
   while @deadline is some(end) and now >= end {
