@@ -143,10 +143,23 @@ Late is Shown {
   }
 }
 
+// `is_repeat` is true if the week had already closed with this very plan.
+data Receipt { visit: Visit, is_repeat: Bool }
+
 // A plan names its week, so that one that's late can't be taken for the next week's.
-fn file_plan(folder: Path, name: Text?, week: WeekNumber, text: Str) -> Text {
+fn file_plan(folder: Path, name: Text?, week: WeekNumber, text: Str) -> Receipt {
   claim before Season.file(_, _, filed_week, plan, _) {
     filed_week == week and last notation.read_plan(text, _) returned plan
+  }
+
+  // Nobody is told that a plan was taken, or that it counted, unless the season in the folder has
+  // it.
+  claim if succeeds {
+    last shed.visit returned visit
+      and visit == result.visit
+      and last my_seat returned seat
+      and last notation.read_plan(text, _) returned plan
+      and visit.game.own_plan(seat, week) == plan
   }
 
   var is_repeat = false
@@ -162,12 +175,16 @@ fn file_plan(folder: Path, name: Text?, week: WeekNumber, text: Str) -> Text {
     }
   })
 
-  game = visit.game
-  if is_repeat {
+  Receipt { visit, is_repeat }
+}
+
+fn answer_plan(receipt: Receipt, name: Text?, week: WeekNumber) -> Text {
+  game = receipt.visit.game
+  if receipt.is_repeat {
     return "Week {week} has closed, and that's the plan that counted.\n"
   }
 
-  if week < game.next_week() { return "You filed last. " + news(visit, week, name) }
+  if week < game.next_week() { return "You filed last. " + news(receipt.visit, week, name) }
   status.own_plan(game, my_seat(game, name)) + status.waiting_for(game)
 }
 
@@ -248,7 +265,7 @@ fn run(options: Options, folder: Path) -> Text {
     :new(setup) => begin_season(folder, setup)
     :join(new_name) => join(folder, new_name)
     :start => start(folder, name)
-    :plan(week, jobs) => file_plan(folder, name, week, jobs.join(" "))
+    :plan(week, jobs) => answer_plan(file_plan(folder, name, week, jobs.join(" ")), name, week)
     :say(words) => say(folder, name, words)
     :wait(week) => wait(folder, name, week)
     :rules => rules

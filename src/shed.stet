@@ -93,11 +93,17 @@ fn load(folder: io.Folder) -> Season {
 // Puts `game` in the place of `was`, which is none for a new season. It gives way to a command
 // that has saved since, or has taken away its draft.
 fn save(folder: io.Folder, was: read Season?, game: Season) {
+  claim if succeeds {
+    last replace_season(_, _, written) returned _ and written == game
+  }
+
   replace_season(folder, was, game) catch io.Error { reason: :missing, .. } { fail Trouble.busy }
 }
 
 // `Folder.save` won't do here, since the old file and any abandoned draft may be another user's.
 fn replace_season(folder: io.Folder, was: read Season?, game: Season) {
+  claim if succeeds { io.Folder.rename(_, _, season_name) returned _ }
+  claim before io.File.add(_, contents) { contents.ends_with(game.encode()) }
   claim before io.Folder.rename(_, _, _, _, _) { io.File.sync returned _ }
   claim before io.Folder.rename(_, _, _, _, _) {
     if was is some(expected) {
@@ -177,6 +183,11 @@ pub fn visit<E>(path: Path, change: fn(edit Season, Moment) fails E) -> Visit {
 }
 
 pub fn look(path: Path) -> Visit {
+  // Whoever notices a deadline resolves the week.
+  claim if succeeds {
+    last Clock.now returned now and not result.game.is_overdue(now)
+  }
+
   visit(path, (edit _, _) => {})
 }
 
