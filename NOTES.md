@@ -3,11 +3,19 @@
 ## Open questions
 - **How sealed is a plan?** Any player may have to resolve the week while the others are away, so
   every player's copy of the program has to be able to read every plan. No command shows a plan
-  before its week closes, but a player who writes their own program could read or forge the shared
-  file. Stopping that takes a trusted referee, which SPEC.md rules out.
+  before its week closes, but a player can copy the folder and close the week in the copy, which
+  shows them all. Anyone who can read the folder can do that once the copy's deadline is made to
+  pass, and a player could also forge the file. Stopping that takes a trusted referee, which SPEC.md
+  rules out, or a second visit each week to open one's own plan. `ps` also shows a plan for the
+  moment that its command runs. Reading plans from standard input would stop that much.
 - **Does the season wait if nobody looks?** It doesn't. A week opens at the moment that the one
   before it closed, and not when somebody noticed, or the schedule would depend on who looked when.
-  So several weeks can close at one visit.
+  So several weeks can close at one visit, and one visit by a clock that's far ahead ends the
+  season for good. The alternative is to close one week at a visit, and open the next from then.
+- **May the creator know the weather?** `new` prints the seed, and a practice season with that seed
+  shows all twelve weeks' weather and weeds. It could be kept back until the show.
+- **Which names are words?** Combining marks aren't taken as letters, so राम and many other Indian
+  and Thai names are refused. Older copies would take a season with such a name for a damaged one.
 
 ## Rules that must always hold
 1. The harvest is the same whichever of us filed first, and whoever happened to resolve the week.
@@ -32,10 +40,11 @@ RULES.txt has the rules of play.
   the lock. A clock that's set back doesn't reopen a week that has resolved, and if it shows a time
   before the week opened, the last plan closes the week as of its opening.
 - Sending the very plan that counted in a closed week succeeds, and says so, so it's safe to repeat
-  a command that was cut off.
+  a `plan` that was cut off. A `say` that's repeated may be heard twice.
 - A gardener who files nothing does nothing that week. Their crops and weeds still grow.
 - Gardeners who tie share a place, and each gets the whole prize for best in show.
-- Anyone who can open the folder may look at the map and the accounts, without joining.
+- Anyone who can open the folder may look at the map and the accounts, without joining. One who
+  can't write to it is refused while a week is overdue, until a player has resolved it.
 - A command gives up if another holds the lock for 15 seconds, but `wait` keeps trying. It's safe to
   delete `.lock` then. Of two commands that overlap, one may have to be run again.
 - A folder holds one season. A sticky one, such as /tmp itself, is refused, since players couldn't

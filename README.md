@@ -35,7 +35,8 @@ The exit code is 1 if the game refuses something, 2 for a mistyped command or pl
 plan, and 4 for trouble with the folder.
 
 Plans are sealed as an envelope is. No command shows or replaces another user's, but anyone who may
-write to the folder could cheat with a program of their own.
+read the folder could peek, as by closing the week in a copy of it, and anyone who may write to it
+could forge one. The game also trusts your clocks: one that's ahead closes weeks early.
 
 ## What's proved
 These hold for every command that runs to its end. That none crashes is only tested.
@@ -43,15 +44,17 @@ These hold for every command that runs to its end. That none crashes is only tes
 - **A plan counts whole.** One that's taken is recorded for the week that it names, and leaves the
   others' alone. One that's refused changes nothing. It stays workable whatever the others plan, and
   when its week closes, every job is done and every payment whose terms are met is made. It counts
-  in no later week. Reading a plan from its words is only tested.
-- **Closing a week.** Filing closes it just if everyone else has filed. Otherwise it closes as of its
-  deadline, once that has come by the clock as it's read after taking the lock. A deadline never
-  moves, and a plan is late just if its week has closed or its deadline has come.
+  in no later week. `plan` only succeeds if the season that it saved or read has that very plan.
+  Reading a plan from its words is only tested.
+- **Closing a week.** Filing closes it just if everyone else has filed. Otherwise it closes as of
+  its deadline, once that has come by the clock as it's read after taking the lock. `status` and
+  `account` always do that first. A deadline never moves, no clock can make the next one earlier,
+  and a plan is late just if its week has closed or its deadline has come.
 - **Order.** However many plans and replacements arrive for a week, in whatever order, it resolves
   from each gardener's latest workable plan that wasn't late, the plots and the sky, and from nothing
   else. Order can make a plan late, as when a replacement comes after the last plan, but it can't get
   one for that week refused in any other way. The proof takes the plans one at a time, so it relies
-  on the lock.
+  on commands acting in turn.
 - **History.** No command saves a season that has lost or altered a resolved week, the seed or a
   gardener of the one that it loaded. A visit to the folder ends with the season that it loaded, or
   with one that it has saved.
@@ -61,6 +64,8 @@ These hold for every command that runs to its end. That none crashes is only tes
   running it joined with that plot. The accounts, the show, the talk, the week's outlook and the
   others' own plans read the same whatever is in an open plan. That the commands print nothing else
   about it is only tested.
+- **Your files.** A command only sets the mode of a file, or adds bytes to one, if it has just made
+  that file.
 - **Rosettes.** Nobody wins one unless a plot beside theirs had flowers in some week of the season.
   That one can be won is only tested.
 
@@ -69,8 +74,8 @@ holds, so those are only tested too.
 
 ## What's only tested
 - That the lock and the save make each change happen once or not at all. That's tried with simulated
-  races, kills, power cuts and failing disks, and with sixteen real processes that are killed at
-  random.
+  races, kills, power cuts and failing disks, with a lock that's deleted while it's held, and with
+  sixteen real processes that are killed at random.
 - That copies with the same rules number play alike. Each number has a fingerprint of 2,424 skies,
   every kind of bed in every kind of week, 30 whole seasons and three shows. A change that touches
   none of those would get past it.

@@ -26,7 +26,7 @@ claim before shed.replace_season(_, was, now) inside shed.visit, shed.create {
 
 claim never uses files except [files.read, shed.visit, shed.create]
 
-// A file that's found in the folder could be any of the user's. So a command only writes to one
+// A file that's found in the folder could be any of the user's. So a command only adds to one
 // that it has just made, or changes the mode of one.
 claim before file_details.set_metadata<io.File>(file) { is_new(file) }
 claim before io.File.add(file) { is_new(file) }

@@ -433,3 +433,13 @@ test "a last plan from a clock that's far behind doesn't end the season" with sc
     expect fence("").contains("Week 2 of 12")
   })
 }
+
+test "someone who can't write to the folder may look, unless a week is waiting to be resolved"
+    with scenarios {
+  with_week_open(() => {
+    file_details.chmod(".", 0o555)
+    expect fence("").contains("Week 1 of 12")
+    move_clock(24h)
+    expect run_command("").exit_code == 4
+  })
+}
