@@ -4,10 +4,10 @@
 - **How sealed is a plan?** Any player may have to resolve the week while the others are away, so
   every player's copy of the program has to be able to read every plan. No command shows a plan
   before its week closes, but a player can copy the folder and close the week in the copy, which
-  shows them all. Anyone who can read the folder can do that once the copy's deadline is made to
-  pass, and a player could also forge the file. Stopping that takes a trusted referee, which SPEC.md
-  rules out, or a second visit each week to open one's own plan. `ps` also shows a plan for the
-  moment that its command runs. Reading plans from standard input would stop that much.
+  shows them all. So can anyone who may read the folder and set a clock forward, and a player could
+  also forge the file. Stopping that takes a trusted referee, which SPEC.md rules out, or a second
+  visit each week to open one's own plan. `ps` also shows a plan for the moment that its command
+  runs. Reading plans from standard input would stop that much.
 - **Does the season wait if nobody looks?** It doesn't. A week opens at the moment that the one
   before it closed, and not when somebody noticed, or the schedule would depend on who looked when.
   So several weeks can close at one visit, and one visit by a clock that's far ahead ends the

@@ -48,7 +48,7 @@ These hold for every command that runs to its end. That none crashes is only tes
   Reading a plan from its words is only tested.
 - **Closing a week.** Filing closes it just if everyone else has filed. Otherwise it closes as of
   its deadline, once that has come by the clock as it's read after taking the lock. `status` and
-  `account` always do that first. A deadline never moves, no clock can make the next one earlier,
+  `account` always do that first. A deadline never moves, the next one is never earlier than it,
   and a plan is late just if its week has closed or its deadline has come.
 - **Order.** However many plans and replacements arrive for a week, in whatever order, it resolves
   from each gardener's latest workable plan that wasn't late, the plots and the sky, and from nothing
@@ -64,8 +64,6 @@ These hold for every command that runs to its end. That none crashes is only tes
   running it joined with that plot. The accounts, the show, the talk, the week's outlook and the
   others' own plans read the same whatever is in an open plan. That the commands print nothing else
   about it is only tested.
-- **Your files.** A command only sets the mode of a file, or adds bytes to one, if it has just made
-  that file.
 - **Rosettes.** Nobody wins one unless a plot beside theirs had flowers in some week of the season.
   That one can be won is only tested.
 
@@ -76,6 +74,8 @@ holds, so those are only tested too.
 - That the lock and the save make each change happen once or not at all. That's tried with simulated
   races, kills, power cuts and failing disks, with a lock that's deleted while it's held, and with
   sixteen real processes that are killed at random.
+- That a file or a link that a neighbor plants in the folder never gets one of your own files
+  changed or opened up. A claim covers only the calls that write and set modes today.
 - That copies with the same rules number play alike. Each number has a fingerprint of 2,424 skies,
   every kind of bed in every kind of week, 30 whole seasons and three shows. A change that touches
   none of those would get past it.
