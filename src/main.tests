@@ -443,3 +443,38 @@ test "someone who can't write to the folder may look, unless a week is waiting t
     expect run_command("").exit_code == 4
   })
 }
+
+test "`new` doesn't print the seed, whether it's drawn or chosen" with scenarios {
+  scenarios.run(main, autostart: false, () => {
+    expect fence(each("new", "new --seed 469853")).lines() == [
+      "The allotments are open. Take a plot with `fence join NAME`.",
+      "To let other users play, give them write permission on the folder.",
+    ]
+  })
+}
+
+fn replay_line(seed: Int) -> Text {
+  "To replay this season's weather and weeds, use `fence new --seed {seed}`.\n"
+}
+
+test "the seed follows the show's table, once week 12 has resolved" with scenarios {
+  with_lobby(() => {
+    var told = fence("start")
+    for week in 1..=11 {
+      for command in ["--as ann plan {week} rest", "--as bob plan {week} rest", "wait {week}", ""] {
+        told.add(fence(command))
+      }
+    }
+
+    told.add(fence("--as ann plan 12 rest") + fence(""))
+    expect not told.contains("--seed")
+
+    ending = "1.  bob     10     10           0     0 lb\n\n" + replay_line(1)
+    for command in ["--as bob plan 12 rest", "wait 12", "wait 1", ""] {
+      expect fence(command).ends_with(ending)
+    }
+
+    talk = fence("--as ann say Again?")
+    expect fence("").ends_with("{ending}\n{talk}")
+  })
+}
