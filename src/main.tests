@@ -3,6 +3,7 @@ import server/scenarios {
   CommandResult, check_all_or_nothing, check_concurrent, move_clock, read_file_bytes, run_command,
   start_command, write_file,
 }
+import ./weather
 
 // Runs a command that has to succeed, and returns what it printed.
 fn fence(arguments: Str) -> Text {
@@ -189,12 +190,13 @@ const probes: List<Text> = [
   "plan 2 pay ann 1 if flowers c2",
 ]
 
-// Lists all that another user is told by each probe. Every probe begins from the same season.
-fn told_by_probes(saved: [u8], name: Str) -> List<CommandResult> {
+// Lists all that a user is told by each probe, by default another one than Ann. Every probe begins
+// from the same season.
+fn told_by_probes(saved: [u8], name: Str, program: Str = "stranger") -> List<CommandResult> {
   var told = List<CommandResult>()
   for probe in probes {
     write_file("season", saved)
-    command = start_command("{name} {probe}", program: "stranger")
+    command = start_command("{name} {probe}", program: program)
 
     // Someone who's waiting wakes at each remark.
     if command.wait_for_exit(10ms) is none {
@@ -476,5 +478,55 @@ test "the seed follows the show's table, once week 12 has resolved" with scenari
 
     talk = fence("--as ann say Again?")
     expect fence("").ends_with("{ending}\n{talk}")
+  })
+}
+
+// Finds two seeds with the same first week, and the same weather as far as week 2's forecast.
+fn look_alikes(first: Int) -> (Int, Int) {
+  var seen = Map<Text, Int>(), seed = first
+  loop {
+    outlook = [2, 3].map(week => weather.sky_of(seed, week).weather)
+    other = seen.get_or_insert("{weather.sky_of(seed, 1)} {outlook}", seed)
+    if other != seed { return (other, seed) }
+    seed += 1
+  }
+}
+
+// Lists all that the user who begins a season is told, and could ask, until week 2 is open.
+fn told_to_founder(seed: Int) -> List<CommandResult> {
+  var told = List<CommandResult>()
+  scenarios.run(main, autostart: false, () => {
+    for command in ["new --seed {seed}", "join ann", "join bob", "join cat"] {
+      told.push(run_command(command))
+    }
+
+    for command in ["status", "start", "status"] {
+      told.push(run_command(command))
+      saved = read_file_bytes("season") else panic("the season was saved")
+      told.append(told_by_probes(saved, "--as ann", "main"))
+      write_file("season", saved)
+      move_clock(24h)
+    }
+  })
+
+  told
+}
+
+test "whoever begins a season is told nothing of its future but the forecast" (first: i32)
+    with scenarios {
+  (one, other) = look_alikes(first)
+  told = told_to_founder(one)
+  expect told == told_to_founder(other)
+  expect told.any(result => result.stdout.contains("Week 2 of 12"))
+}
+
+test "no command prints the seed in any week before the show" with scenarios {
+  scenarios.run(main, autostart: false, () => {
+    var told =
+      ["new --seed 469853", "join ann", "join bob", "start"].map(command => run_command(command))
+    move_clock(each(0..12) * 24h)
+    saved = read_file_bytes("season") else panic("the season was saved")
+    told.append(told_by_probes(saved, "--as ann", "main"))
+    expect told.all(result => not (result.stdout + result.stderr).contains("469853"))
   })
 }
