@@ -12,8 +12,6 @@
   before it closed, and not when somebody noticed, or the schedule would depend on who looked when.
   So several weeks can close at one visit, and one visit by a clock that's far ahead ends the
   season for good. The alternative is to close one week at a visit, and open the next from then.
-- **May the creator know the weather?** `new` prints the seed, and a practice season with that seed
-  shows all twelve weeks' weather and weeds. It could be kept back until the show.
 - **Which names are words?** Combining marks aren't taken as letters, so राम and many other Indian
   and Thai names are refused. Older copies would take a season with such a name for a damaged one.
 
@@ -28,6 +26,8 @@
 7. Nobody grows a prize pumpkin without a neighbor's flowers.
 8. Two copies of the game that accept the same season play by the same rules.
 9. The account tells me truly whose beans, flowers or weeds reached my beds.
+10. Until the show, the game tells whoever began the season no more of its weather and weeds than it
+    tells the rest of us.
 
 ## Other rules
 RULES.txt has the rules of play.

@@ -31,6 +31,10 @@ week resolves, and then its account.
 To play with others, use a folder that you can all write to, such as one of mode 770 in a group that
 you share. Each of you joins from your own account, and needs no `--as`.
 
+Whoever chooses a seed can know its weather and weeds, so leave `--seed` out of a real contest. No
+command prints the seed until week 12 has resolved. Then it follows the show's table, so that you can
+replay the season.
+
 The exit code is 1 if the game refuses something, 2 for a mistyped command or plan, 3 for a late
 plan, and 4 for trouble with the folder.
 
@@ -85,6 +89,8 @@ holds, so those are only tested too.
   on two seasons that differ only in that, by a neighbor and by a stranger. They're simulated users,
   and the files' modes are checked on a real disk. Neither real separate accounts nor a network mount
   has been tried.
+- That no command prints the seed before the show, in any week, and that up to week 2 every command
+  answers alike for two seeds that only differ beyond the forecast.
 - Reading plans, the answer to a late one, the map, the forecast and the show's scores, by examples.
 
 ## What's checked as it runs

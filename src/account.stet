@@ -142,6 +142,11 @@ fn prizes(entry: Entry) -> Text {
   won.join(", ")
 }
 
+fn how_to_replay(game: Season) -> Text {
+  seed = game.replay_seed() else return ""
+  "\nTo replay this season's weather and weeds, use `fence new --seed {seed}`.\n"
+}
+
 pub fn of_show(game: Season) -> Text {
   entries = game.entries()
   var rows: List<List<Text>> = [["", "", "score", "purse", "last crops", "pumpkin"]]
@@ -159,6 +164,7 @@ pub fn of_show(game: Season) -> Text {
 
   "The season is over, and the judges of the village show have decided.\n\n"
     + unicode.format_table(rows, [:right, :left, :right, :right, :right, :right])
+    + how_to_replay(game)
 }
 
 // No account depends on what's in an open plan.

@@ -104,7 +104,7 @@ const rules: Str = embed "../RULES.txt"
 fn begin_season(folder: Path, setup: Setup) -> Text {
   seed = setup.seed else Random.below(1_000_000)
   is_shared = shed.create(folder, Season(seed, setup.round))
-  welcome = "The allotments are open (seed {seed}). Take a plot with `fence join NAME`.\n"
+  welcome = "The allotments are open. Take a plot with `fence join NAME`.\n"
   if is_shared { return welcome }
   welcome + "To let other users play, give them write permission on the folder.\n"
 }

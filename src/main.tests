@@ -341,10 +341,12 @@ test "the season ends with the show" with scenarios {
   with_week_open(() => {
     _ = fence("--as bob plan 1 sow pumpkin b1")
     move_clock(11 * 24h)
-    expect fence("").lines().last_items(3) == [
+    expect fence("").lines().last_items(5) == [
       "         score  purse  last crops  pumpkin",
       "1.  bob     30     10           0    10 lb  best in show +10",
       "2.  ann     10     10           0     0 lb",
+      "",
+      replay_line(1).trim_end(),
     ]
     expect run_command("--as ann plan 12 rest").exit_code == 3
   })
@@ -365,9 +367,11 @@ test "a pumpkin that has a neighbor's flowers all season wins a rosette" with sc
       _ = fence("--as bob plan {week} hoe a, water a {bobs}")
     }
 
-    expect fence("").lines().last_items(2) == [
+    expect fence("").lines().last_items(4) == [
       "1.  ann     99     10           0    54 lb  rosette +25, best in show +10",
       "2.  bob     25     10          15     0 lb",
+      "",
+      replay_line(1).trim_end(),
     ]
   })
 }
@@ -528,5 +532,19 @@ test "no command prints the seed in any week before the show" with scenarios {
     saved = read_file_bytes("season") else panic("the season was saved")
     told.append(told_by_probes(saved, "--as ann", "main"))
     expect told.all(result => not (result.stdout + result.stderr).contains("469853"))
+  })
+}
+
+test "the show's last line does replay the season" with scenarios {
+  scenarios.run(main, autostart: false, () => {
+    var begin = Text(each("new", "new --seed -5")), seasons = List<Text>()
+    for folder in ["first", "again"] {
+      for command in [begin, "join ann", "join bob", "start"] { _ = fence("-f {folder} {command}") }
+      move_clock(12 * 24h)
+      seasons.push(List.filled_by(12, at => fence("-f {folder} account {at + 1}")).join(""))
+      begin = fence("-f {folder}").cut_text("`fence ").1?.trim_suffix("`.\n") else ""
+    }
+
+    expect seasons[0] == seasons[1]
   })
 }

@@ -35,7 +35,8 @@ fn is_printable(text: Str) -> Bool {
 }
 
 pub type Season {
-  pub readonly seed: Int,
+  // This tells all twelve weeks' weather and weeds, so it's private.
+  seed: Int,
   pub readonly round: Round,
   pub readonly gardeners: List<Gardener> = [],
   pub readonly plots: List<Plot> = [],
@@ -170,6 +171,13 @@ pub fn Season.has_started(self) -> Bool { @deadline is not none or not @weeks.is
 pub fn Season.next_week(self) -> Int { @weeks.size + 1 }
 
 pub fn Season.sky(self, week: Int) -> Sky { weather.sky_of(@seed, week) }
+
+// The seed is a secret until the last week has resolved.
+pub fn Season.replay_seed(self) -> Int? {
+  claim if result is some(seed) { seed == @seed and @deadline is none and @has_started() }
+
+  if @weeks.size == season_weeks { @seed } else { none }
+}
 
 pub fn Season.names(self) -> List<Text> { @gardeners.map(gardener => Text(gardener.name)) }
 
