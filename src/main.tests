@@ -548,3 +548,37 @@ test "the show's last line does replay the season" with scenarios {
     expect seasons[0] == seasons[1]
   })
 }
+
+test "a name may have combining marks" with scenarios {
+  scenarios.run(main, autostart: false, () => {
+    _ = fence("new")
+    for name in ["राम", "น้ำ", "Zoe\u{308}", "தமிழ்"] {
+      expect fence("join {name}")
+        == "{name} has a plot. When everyone has one, run `fence start`.\n"
+    }
+
+    expect run_command("join ZO\u{cb}") == refusal(1, "another gardener has that name")
+    for name in ["\u{308}ann", "ann\u{34f}"] {
+      refused = run_command("join {name}")
+      expect refused.exit_code == 2 and refused.stdout == "" and refused.stderr.contains("NAME")
+    }
+
+    expect fence("status").lines() == [
+      "The season hasn't started. From west to east: राम, น้ำ, Zoe\u{308}, தமிழ்.",
+      "Take a plot with `fence join NAME`, and when everyone has one, run `fence start`.",
+    ]
+  })
+}
+
+test "an accent can be typed either way, and a name is shown as it was joined" with scenarios {
+  scenarios.run(main, autostart: false, () => {
+    (joined, typed) = each(("Zo\u{eb}", "Zoe\u{308}"), ("Zoe\u{308}", "Zo\u{eb}"))
+    for command in ["new --seed 1", "join राम", "join {joined}", "start"] { _ = fence(command) }
+    _ = fence("--as राम plan 1 pay {typed} 3")
+    account = fence("--as {typed} plan 1 rest")
+    expect account.contains("  paid {joined} 3 coins\n  ended the week with 7 coins\n")
+    expect account.contains("  got 3 coins from राम\n  ended the week with 13 coins\n")
+    expect run_command("--as राम plan 1 rest")
+      == refusal(3, "late: week 1 has closed, and your earlier plan counted: pay {joined} 3")
+  })
+}
