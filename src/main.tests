@@ -582,3 +582,25 @@ test "an accent can be typed either way, and a name is shown as it was joined" w
       == refusal(3, "late: week 1 has closed, and your earlier plan counted: pay {joined} 3")
   })
 }
+
+// The map and the show's table, after a season in which nobody files.
+fn last_page(name: Str) -> Text {
+  var page = ""
+  scenarios.run(main, autostart: false, () => {
+    for command in ["new --seed 1", "join {name}", "join bob", "start"] { _ = fence(command) }
+    move_clock(12 * 24h)
+    page = fence("")
+  })
+
+  page
+}
+
+test "the map and the show's table stay lined up, whatever marks a name has" with scenarios {
+  (name, columns) = each(("राम", 3), ("น้ำ", 2), ("தமிழ்", 4), ("Zoe\u{308}", 3), ("कृष्णकुमारी", 8))
+  stand_in = "Q".repeat(columns)
+  expect last_page(name) == last_page(stand_in).replace(stand_in, name)
+}
+
+test "a name that's too long for the map keeps its letters' marks" with scenarios {
+  expect last_page("e\u{308}".repeat(50)) == last_page("Q".repeat(50)).replace("Q", "e\u{308}")
+}
