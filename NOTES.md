@@ -12,8 +12,12 @@
   before it closed, and not when somebody noticed, or the schedule would depend on who looked when.
   So several weeks can close at one visit, and one visit by a clock that's far ahead ends the
   season for good. The alternative is to close one week at a visit, and open the next from then.
-- **Which names are words?** Combining marks aren't taken as letters, so राम and many other Indian
-  and Thai names are refused. Older copies would take a season with such a name for a damaged one.
+- **Is IŞIK the same gardener as Işık?** Not today. Case follows Unicode's default, which pairs I with
+  i, so Turkish ı and İ have to be typed as they were joined. Taking all four as one letter could
+  merge two gardeners of a season that's under way.
+- **Should letters that show nothing be refused too?** The four Hangul fillers (U+115F, U+1160,
+  U+3164 and U+FFA0) are letters, so ann followed by one can join beside ann. So can ann with a
+  Cyrillic а. Seasons under way may have such names, so only `join` could refuse them.
 
 ## Rules that must always hold
 1. The harvest is the same whichever of us filed first, and whoever happened to resolve the week.
@@ -28,13 +32,16 @@
 9. The account tells me truly whose beans, flowers or weeds reached my beds.
 10. Until the show, the game tells whoever began the season no more of its weather and weeds than it
     tells the rest of us.
+11. A name means one gardener, however its case and accents are typed.
 
 ## Other rules
 RULES.txt has the rules of play.
 - Plots run from west to east in the order of joining. Nobody joins after the start, and any
   gardener may start the season once there are two.
-- A name is one word of letters, digits, - and _, and case doesn't tell two apart. A remark is one
-  line, with no control characters.
+- A name is one word of letters, digits, - and _. A combining mark may follow a letter or another
+  such mark, unless it shows nothing (a variation selector, U+034F, U+17B4 or U+17B5). A name is
+  shown as it was joined.
+- A remark is one line, with no control characters.
 - A week stays open for 24 hours, or for `--round`, which is from a second to a year.
 - A plan is late from the very moment of the deadline, by the clock as it's read once the command has
   the lock. A clock that's set back doesn't reopen a week that has resolved, and if it shows a time

@@ -31,6 +31,10 @@ week resolves, and then its account.
 To play with others, use a folder that you can all write to, such as one of mode 770 in a group that
 you share. Each of you joins from your own account, and needs no `--as`.
 
+A name may have combining marks, as राम and น้ำ do, and an accented letter is the same whether it's
+typed as one character or two. An older copy of the game may refuse a season with such a name, and
+call it damaged, so have everyone update first.
+
 Whoever chooses a seed can know its weather and weeds, so leave `--seed` out of a real contest. No
 command prints the seed until week 12 has resolved. Then it follows the show's table, so that you can
 replay the season.
@@ -91,6 +95,8 @@ holds, so those are only tested too.
   has been tried.
 - That no command prints the seed before the show, in any week, and that up to week 2 every command
   answers alike for two seeds that only differ beyond the forecast.
+- Which names are taken, with every mark in Unicode, and that a name means one gardener in each of
+  its spellings, with every letter but Turkish ı (see NOTES.md).
 - Reading plans, the answer to a late one, the map, the forecast and the show's scores, by examples.
 
 ## What's checked as it runs

@@ -5,8 +5,19 @@ import unicode
 pub type Name = Text where is_name(it), "has to be one word of letters, digits, - or _"
 
 fn is_name(text: Str) -> Bool {
+  var is_on_letter = false
+  for c in text.char_list() {
+    is_on_letter = unicode.is_letter(c) or (is_on_letter and is_visible_mark(c))
+    if not (is_on_letter or c is '0'..='9' | '-' | '_') { return false }
+  }
+
   not text.is_empty()
-    and text.char_list().all(c => unicode.is_letter(c) or c is '0'..='9' | '-' | '_')
+}
+
+// With a mark that shows nothing, one gardener could pass for another.
+fn is_visible_mark(c: Char) -> Bool {
+  unicode.category(c) is :nonspacing_mark | :spacing_mark | :enclosing_mark
+    and not unicode.is_default_ignorable(c)
 }
 
 // `user` is the ID of the user who joined. One user may have several plots.
