@@ -4,6 +4,7 @@
 // passed.
 import sim
 import tasks
+import unix { Watch, Watcher }
 import server/scenarios {
   check_all_or_nothing, check_concurrent, move_clock, power_loss, remove_file, run_command,
   set_disk_fault, start_command,
@@ -228,5 +229,56 @@ test "whatever fails, a private umask leaves no lock that shuts the others out" 
     scenarios.main_host().edit_disk(disk => { disk.default_umask = 0o077 })
     _ = simulate(except: [:clock_jump], () => run_command("new"))
     if file_details.metadata(lock_name, follow: false) is some(lock) { expect lock.mode == 0o666 }
+  })
+}
+
+data NoInstances {}
+
+NoInstances is Watch {
+  forward add, add_tree, remove, read, close
+  fn open(self) -> Watch.open { :failed(:too_many) }
+}
+
+data NoWatches {}
+
+NoWatches is Watch {
+  forward open, add_tree, remove, read, close
+  fn add(self, _watcher: Watcher, _path: Path) -> Watch.add { :failed(:too_many) }
+}
+
+// The game, for a user whose editor has used up one of inotify's limits.
+fn short_of(lack: Str) -> u8 {
+  if lack == "instances" {
+    with Watch = NoInstances {} { main.main() }
+  } else {
+    with Watch = NoWatches {} { main.main() }
+  }
+}
+
+fn with_inotify_used_up(scene: fn()) {
+  scenarios.run(main.main, autostart: false, other_programs: lack => short_of(lack), () => {
+    run_all(["new --seed 1 --round 5s", "join ann", "join bob", "start"])
+    scene()
+  })
+}
+
+test "`wait` hears the talk and the last plan when inotify is used up" with scenarios {
+  with_inotify_used_up(() => {
+    waiter = start_command("wait 1", program: each("instances", "watches"))
+    expect waiter.wait_for_exit(100ms) is none
+    run_all(["--as ann say hello"])
+    expect waiter.wait_for_exit(1500ms) is none and waiter.stdout() == "ann: hello\n"
+
+    run_all(["--as ann plan 1 rest", "--as bob plan 1 rest"])
+    expect waiter.wait_for_exit(1500ms) == 0
+    expect waiter.stdout().starts_with("ann: hello\nWeek 1 was fair.")
+  })
+}
+
+test "`wait` resolves the week at its deadline when inotify is used up" with scenarios {
+  with_inotify_used_up(() => {
+    waiter = start_command("wait 1", program: each("instances", "watches"))
+    expect waiter.wait_for_exit(4900ms) is none and waiter.wait_for_exit(200ms) == 0
+    expect waiter.stdout().starts_with("Week 1 was fair.")
   })
 }
