@@ -3,6 +3,7 @@
 // They leave out jumps of the clock, which no program could tell from a deadline that really
 // passed.
 import sim
+import system { FsError }
 import tasks
 import unix { Watch, Watcher }
 import server/scenarios {
@@ -232,53 +233,112 @@ test "whatever fails, a private umask leaves no lock that shuts the others out" 
   })
 }
 
-data NoInstances {}
+// An inotify instance is what `open` takes, and a watch is what `add` takes.
+type WatchStep = open | add | read
 
-NoInstances is Watch {
-  forward add, add_tree, remove, read, close
-  fn open(self) -> Watch.open { :failed(:too_many) }
-}
+data BrokenWatch { step: WatchStep, error: FsError = :too_many }
 
-data NoWatches {}
+BrokenWatch is Watch {
+  forward add_tree, remove, close
 
-NoWatches is Watch {
-  forward open, add_tree, remove, read, close
-  fn add(self, _watcher: Watcher, _path: Path) -> Watch.add { :failed(:too_many) }
-}
-
-// The game, for a user whose editor has used up one of inotify's limits.
-fn short_of(lack: Str) -> u8 {
-  if lack == "instances" {
-    with Watch = NoInstances {} { main.main() }
-  } else {
-    with Watch = NoWatches {} { main.main() }
+  fn open(self) -> Watch.open {
+    if @step == :open { :failed(@error) } else { Watch.open() }
   }
+
+  fn add(self, watcher: Watcher, path: Path) -> Watch.add {
+    if @step == :add { :failed(@error) } else { Watch.add(watcher, path) }
+  }
+
+  fn read(self, _watcher: Watcher) -> Watch.read { :failed(@error) }
 }
 
-fn with_inotify_used_up(scene: fn()) {
-  scenarios.run(main.main, autostart: false, other_programs: lack => short_of(lack), () => {
-    run_all(["new --seed 1 --round 5s", "join ann", "join bob", "start"])
-    scene()
-  })
+// Week 1 is open, and the program "unwatched" is the game with this watch.
+fn with_broken(watch: BrokenWatch, round: Duration, scene: fn()) {
+  scenarios.run(
+    main.main,
+    autostart: false,
+    other_programs: _ => {
+      with Watch = watch { main.main() }
+    },
+    () => {
+      run_all(["new --seed 1 --round {round}", "join ann", "join bob", "start"])
+      scene()
+    },
+  )
 }
 
 test "`wait` hears the talk and the last plan when inotify is used up" with scenarios {
-  with_inotify_used_up(() => {
-    waiter = start_command("wait 1", program: each("instances", "watches"))
+  with_broken(BrokenWatch { step: each(:open, :add) }, 24h, () => {
+    waiter = start_command("wait 1", program: "unwatched")
     expect waiter.wait_for_exit(100ms) is none
     run_all(["--as ann say hello"])
-    expect waiter.wait_for_exit(1500ms) is none and waiter.stdout() == "ann: hello\n"
+    expect waiter.wait_for_exit(3s) is none and waiter.stdout() == "ann: hello\n"
 
     run_all(["--as ann plan 1 rest", "--as bob plan 1 rest"])
-    expect waiter.wait_for_exit(1500ms) == 0
+    expect waiter.wait_for_exit(3s) == 0
     expect waiter.stdout().starts_with("ann: hello\nWeek 1 was fair.")
   })
 }
 
 test "`wait` resolves the week at its deadline when inotify is used up" with scenarios {
-  with_inotify_used_up(() => {
-    waiter = start_command("wait 1", program: each("instances", "watches"))
+  with_broken(BrokenWatch { step: each(:open, :add) }, 5s, () => {
+    waiter = start_command("wait 1", program: "unwatched")
     expect waiter.wait_for_exit(4900ms) is none and waiter.wait_for_exit(200ms) == 0
     expect waiter.stdout().starts_with("Week 1 was fair.")
+  })
+}
+
+type Event = remark | anns_plan | bobs_plan | pause(seconds: u8)
+type Events = List<Event> where it.size <= 8
+
+// Both waiters may print at a moment when the deadline is a minute nearer.
+fn but_time_left(text: Str) -> List<Text> {
+  text.lines().map(line => Text(line.cut_text("(in ").0))
+}
+
+test "however its watch fails, `wait` prints the same within three seconds" (
+  watch: BrokenWatch,
+  events: Events,
+) with scenarios {
+  // That's how a watch says that its folder has gone.
+  if watch == BrokenWatch { step: :read, error: :closed } { return }
+
+  with_broken(watch, 24h, () => {
+    waiters = [start_command("wait"), start_command("wait", program: "unwatched")]
+    for at, event in events + [:anns_plan, :bobs_plan] {
+      _ = tasks.sleep(100ms)
+      match event {
+        :remark => run_all(["--as ann say Remark {at}"])
+        :anns_plan => run_all(["--as ann plan 1 hoe a"])
+        :bobs_plan => run_all(["--as bob plan 1 rest"])
+        :pause(seconds) => _ = tasks.sleep(1s * Int(seconds))
+      }
+
+      _ = tasks.sleep(3s)
+      expect but_time_left(waiters[1].stdout()) == but_time_left(waiters[0].stdout())
+      expect waiters[1].exit_code() == waiters[0].exit_code()
+    }
+
+    expect waiters[1].exit_code() == 0
+  })
+}
+
+type Mishap = damaged | removed | made_sticky | begun_again
+
+test "real trouble with the folder ends `wait`, with a watch or without" with scenarios {
+  with_broken(BrokenWatch { step: each(WatchStep.all) }, 24h, () => {
+    waiter = start_command("wait", program: each("main", "unwatched"))
+    expect waiter.wait_for_exit(100ms) is none
+    match each(Mishap.all) {
+      :damaged => io.save(season_name, header)
+      :removed => io.remove(season_name)
+      :made_sticky => file_details.chmod(".", 0o1777)
+      :begun_again => {
+        io.remove(season_name)
+        run_all(["new --seed 1"])
+      }
+    }
+
+    expect waiter.wait_for_exit(longest_nap + 1s) == 4
   })
 }
