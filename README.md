@@ -97,6 +97,8 @@ holds, so those are only tested too.
   answers alike for two seeds that only differ beyond the forecast.
 - Which names are taken, with every mark in Unicode, and that a name means one gardener in each of
   its spellings, with every letter but Turkish ı (see NOTES.md).
+- That `wait` prints the same within three seconds if inotify fails, and stays idle. The refusals
+  are injected, in the simulation and in real system calls.
 - Reading plans, the answer to a late one, the map, the forecast and the show's scores, by examples.
 
 ## What's checked as it runs

@@ -127,6 +127,15 @@ pub spec fn keeps_history(was: Season, now: Season) -> Bool {
     and every week in 0..was.weeks.size { identical(now.weeks[week], was.weeks[week]) }
 }
 
+// Whether play could have led here from `earlier`.
+pub fn Season.could_follow(self, earlier: Season) -> Bool {
+  claim if keeps_history(earlier, self) { result }
+
+  @seed == earlier.seed
+    and @gardeners.starts_with(earlier.gardeners)
+    and @weeks.starts_with(earlier.weeks)
+}
+
 // Two seasons that differ in nothing but what's in one plot's open plan. Whatever the others are
 // shown has to be the same for both.
 pub spec fn differ_in_a_plan(one: Season, other: Season, plot: Size) -> Bool {

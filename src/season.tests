@@ -123,3 +123,13 @@ test is_printable {
   "ok\r  bob: I agree" => false
   "\u{9b}2J"           => false
 }
+
+test "a season can't follow one with another seed, other gardeners or other weeks" {
+  var rested = started(), hoed = started()
+  hoed.send(0, 1, "hoe a")
+  rested.catch_up(opening + 24h)
+  hoed.catch_up(opening + 48h)
+  expect hoed.could_follow(started()) and started().could_follow(Season(1, 24h))
+  expect not started(2).could_follow(started()) and not Season(1, 24h).could_follow(started())
+  expect not started().could_follow(rested) and not hoed.could_follow(rested)
+}

@@ -27,7 +27,15 @@ const patience = 15s
 // depend on whose version of the program resolved it. rules.tests fails if you forget.
 const header = "over the garden fence, rules 1\n"
 
-pub type Trouble = no_season | has_season | sticky | busy | other_rules | damaged | unsure(Text)
+pub type Trouble =
+  | no_season
+  | has_season
+  | sticky
+  | busy
+  | other_rules
+  | damaged
+  | replaced
+  | unsure(Text)
 
 Trouble is Shown {
   fn text(self) -> Text {
@@ -38,6 +46,7 @@ Trouble is Shown {
       :busy => "another player's program is holding the folder: try again"
       :other_rules => "the file `season` wasn't written by this version of the game"
       :damaged => "the file `season` is damaged"
+      :replaced => "another season has taken this one's place"
       :unsure(why) => "the disk failed as the season was saved, so run that again: {why}"
     }
   }
@@ -194,20 +203,25 @@ pub fn look(path: Path) -> Visit {
 // The kernel doesn't report what other machines write to a mounted folder, or a clock that's set.
 const longest_nap = 30s
 
+// Other programs may have used up inotify. With no watch, it's this long between looks.
+const unwatched_nap = 1s
+
 // Looks at the season whenever it changes or a deadline passes, until `is_done` returns true. It
 // holds no lock in between.
 pub fn watch(path: Path, is_done: fn(Season) -> Bool) -> Visit {
-  // This starts before the first look, so that no change can fall between the two.
-  var changes = file_watch.watch_tree_filtered(
-    path,
-    [],
-    is_ignored,
-  ) catch io.Error { reason: :missing, .. } {
-    fail Trouble.no_season
-  }
+  // This starts before the first look, so that no change can fall between the two. If it fails
+  // because of the folder, that look says so.
+  var changes = some(file_watch.watch_tree_filtered(path, [], is_ignored)) catch _ { none }
+  var earlier: Season? = none
 
   loop {
     seen = look(path) catch Trouble.busy { continue }
+
+    // Only a watch would have seen the old season go before a new one was begun.
+    if changes is none and earlier is some(was) and not seen.game.could_follow(was) {
+      fail Trouble.replaced
+    }
+
     if is_done(seen.game) { return seen }
 
     nap = if seen.game.deadline is some(end) {
@@ -216,8 +230,23 @@ pub fn watch(path: Path, is_done: fn(Season) -> Bool) -> Visit {
       longest_nap
     }
 
-    _ = tasks.limit_waits(nap, () => changes.next_skipping(is_ignored))
+    earlier = seen.game
+    if edit changes is some(tree) {
+      if not sleep_until_change(edit tree, nap) { changes = none }
+    } else {
+      _ = tasks.sleep(min(nap, unwatched_nap))
+    }
   }
+}
+
+// Returns false if the watch has broken down, and fails if the folder has gone.
+fn sleep_until_change(edit changes: file_watch.TreeWatch, nap: Duration) -> Bool {
+  _ = tasks.limit_waits(nap, () => changes.next_skipping(is_ignored)) catch e {
+    if e.reason is :closed { fail e }
+    return false
+  }
+
+  true
 }
 
 // Every look opens the lock, and would otherwise wake all who are watching.
