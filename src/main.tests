@@ -604,3 +604,25 @@ test "the map and the show's table stay lined up, whatever marks a name has" wit
 test "a name that's too long for the map keeps its letters' marks" with scenarios {
   expect last_page("e\u{308}".repeat(50)) == last_page("Q".repeat(50)).replace("Q", "e\u{308}")
 }
+
+test "the show sells every ripe crop" with scenarios {
+  with_lobby(() => {
+    _ = fence("start")
+    for week in 1..=12 {
+      plan = match week {
+        9 => "hoe a, hoe b, hoe c"
+        10 => "sow tomato b1, sow tomato b2, sow lettuce b3, water b"
+        12 => "hoe b, water b"
+        else => "rest"
+      }
+
+      _ = fence("--as ann plan {week} {plan}")
+      _ = fence("--as bob plan {week} rest")
+    }
+
+    expect fence("").contains("""
+      1.  ann     38     10          28     0 lb
+      2.  bob     10     10           0     0 lb
+      """)
+  })
+}
