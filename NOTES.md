@@ -33,6 +33,7 @@
 10. Until the show, the game tells whoever began the season no more of its weather and weeds than it
     tells the rest of us.
 11. A name means one gardener, however its case and accents are typed.
+12. The show counts all that the rules say I've earned, and places us by that alone.
 
 ## Other rules
 RULES.txt has the rules of play.
@@ -49,7 +50,8 @@ RULES.txt has the rules of play.
 - Sending the very plan that counted in a closed week succeeds, and says so, so it's safe to repeat
   a `plan` that was cut off. A `say` that's repeated may be heard twice.
 - A gardener who files nothing does nothing that week. Their crops and weeds still grow.
-- Gardeners who tie share a place, and each gets the whole prize for best in show.
+- Gardeners who tie share a place, and each gets the whole prize for best in show. If no pumpkin
+  weighs anything, nobody gets it.
 - Anyone who can open the folder may look at the map and the accounts, without joining. One who
   can't write to it is refused while a week is overdue, until a player has resolved it.
 - A command gives up if another holds the lock for 15 seconds, but `wait` keeps trying. It's safe to

@@ -74,8 +74,11 @@ These hold for every command that runs to its end. That none crashes is only tes
   about it is only tested.
 - **Rosettes.** Nobody wins one unless a plot beside theirs had flowers in some week of the season.
   That one can be won is only tested.
+- **The show.** Each plot has one entry. Its score is its purse, every ripe crop, its heaviest pumpkin
+  and the prizes that RULES.txt gives it, and it's placed behind just those that scored more. The
+  claims have their own copy of the rules' numbers. Printing the table is only tested.
 
-The proofs share some small definitions with the code, such as when a crop is ripe and what a bed
+The other proofs share some small definitions with the code, such as when a crop is ripe and what a bed
 holds, so those are only tested too.
 
 ## What's only tested
@@ -99,7 +102,7 @@ holds, so those are only tested too.
   its spellings, with every letter but Turkish ı (see NOTES.md).
 - That `wait` prints the same within three seconds if inotify fails, and stays idle. The refusals
   are injected, in the simulation and in real system calls.
-- Reading plans, the answer to a late one, the map, the forecast and the show's scores, by examples.
+- Reading plans, the answer to a late one, the map, the forecast and the show's table, by examples.
 
 ## What's checked as it runs
 Each read checks the season's checksum and its rules number. It also checks that nobody is in debt,

@@ -9,6 +9,7 @@ import ./growth
 import ./plans { Plan, Problem }
 import ./roster { Gardener, Seat }
 import ./show { Entry, season_weeks }
+import ./show_rules
 import ./weather { Sky }
 import ./week { Report }
 
@@ -195,6 +196,8 @@ pub fn Season.entries(self) -> List<Entry> {
   claim every entry in result {
     if entry.has_rosette() { had_flowers_next_door(@weeks, entry.plot) }
   }
+
+  claim show_rules.is_fair(result, @plots)
 
   show.judge(@plots)
 }

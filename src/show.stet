@@ -1,6 +1,7 @@
 // The village show, which ends the season and decides who won.
 import ./garden { Plot }
 import ./growth
+import ./show_rules { earnings }
 
 pub const season_weeks = 12
 
@@ -16,25 +17,38 @@ pub proof fn prizes_take_a_neighbor() {
 // A gardener shows their heaviest pumpkin, and sells what's ripe. Gardeners who tie share a place.
 pub data Entry { plot: Size, purse: Int, last_crops: Int, pounds: Size, is_best_in_show: Bool }
 
-pub fn Entry.has_rosette(self) -> Bool { @pounds >= prize_pounds }
+pub fn Entry.has_rosette(self) -> Bool {
+  claim result == show_rules.wins_rosette(self)
+
+  @pounds >= prize_pounds
+}
 
 pub fn Entry.score(self) -> Int {
+  claim result == earnings(self)
+
   rosette = if @has_rosette() { rosette_coins } else { 0 }
   best = if @is_best_in_show { best_in_show_coins } else { 0 }
   @purse + @last_crops + @pounds + rosette + best
 }
 
 pub fn Entry.place(self, entries: [Entry]) -> Int {
+  // A gardener is placed behind just those who earned more.
+  claim result == 1 + entries.count(other => earnings(other) > earnings(self))
+
   1 + entries.count(other => other.score() > @score())
 }
 
 fn heaviest_pumpkin(plot: Plot) -> Size {
+  claim result == show_rules.heaviest(plot)
+
   var heaviest: Size = 0
   for bed in plot.beds { heaviest = max(heaviest, bed.pumpkin_pounds()) }
   heaviest
 }
 
 fn ripe_worth(plot: Plot) -> Int {
+  claim result == plot.beds.sum(show_rules.sale)
+
   plot.beds.sum(bed => if bed.plant is some(plant) and plant.is_ripe() { plant.worth } else { 0 })
 }
 
@@ -45,6 +59,8 @@ pub fn judge(plots: [Plot]) -> List<Entry> {
       and (entry.pounds == 0
         or any bed in plots[entry.plot].beds { bed.pumpkin_pounds() == entry.pounds })
   }
+
+  claim show_rules.is_fair(result, plots)
 
   weights = plots.map(heaviest_pumpkin)
   entries = List.filled_by(plots.size, plot => Entry {
