@@ -92,6 +92,7 @@ holds, so those are only tested too.
   none of those would get past it.
 - Growth, shade, pollen and weeds, against a separate model over whole seasons.
 - That every line of an account names the true cause, against a model that looks at the beds.
+- The show's table as it's printed, against a model, on plots with any mix of beds.
 - That nothing a command tells another user depends on what's in an open plan. Every command is run
   on two seasons that differ only in that, by a neighbor and by a stranger. They're simulated users,
   and the files' modes are checked on a real disk. Neither real separate accounts nor a network mount
@@ -102,7 +103,7 @@ holds, so those are only tested too.
   its spellings, with every letter but Turkish ı (see NOTES.md).
 - That `wait` prints the same within three seconds if inotify fails, and stays idle. The refusals
   are injected, in the simulation and in real system calls.
-- Reading plans, the answer to a late one, the map, the forecast and the show's table, by examples.
+- Reading plans, the answer to a late one, the map and the forecast, by examples.
 
 ## What's checked as it runs
 Each read checks the season's checksum and its rules number. It also checks that nobody is in debt,

@@ -142,18 +142,12 @@ fn prizes(entry: Entry) -> Text {
   won.join(", ")
 }
 
-fn how_to_replay(game: Season) -> Text {
-  seed = game.replay_seed() else return ""
-  "\nTo replay this season's weather and weeds, use `fence new --seed {seed}`.\n"
-}
-
-pub fn of_show(game: Season) -> Text {
-  entries = game.entries()
+fn show_table(entries: [Entry], names: [Text]) -> Text {
   var rows: List<List<Text>> = [["", "", "score", "purse", "last crops", "pumpkin"]]
   for entry in entries {
     rows.push([
       "{entry.place(entries)}.",
-      game.gardeners[entry.plot].name,
+      names[entry.plot],
       "{entry.score()}",
       "{entry.purse}",
       "{entry.last_crops}",
@@ -162,8 +156,17 @@ pub fn of_show(game: Season) -> Text {
     ])
   }
 
+  unicode.format_table(rows, [:right, :left, :right, :right, :right, :right])
+}
+
+fn how_to_replay(game: Season) -> Text {
+  seed = game.replay_seed() else return ""
+  "\nTo replay this season's weather and weeds, use `fence new --seed {seed}`.\n"
+}
+
+pub fn of_show(game: Season) -> Text {
   "The season is over, and the judges of the village show have decided.\n\n"
-    + unicode.format_table(rows, [:right, :left, :right, :right, :right, :right])
+    + show_table(game.entries(), game.names())
     + how_to_replay(game)
 }
 

@@ -1,4 +1,5 @@
-import ./garden { Bed, Plant }
+import random
+import ./garden { Bed, Plant, Plot, Weeds }
 import ./plans { Plan }
 import ./samples { RingSize }
 
@@ -180,4 +181,67 @@ test prizes_for {
   44, true  => "best in show +10"
   45, false => "rosette +25"
   45, true  => "rosette +25, best in show +10"
+}
+
+// A model of the show's table, from RULES.txt. It has one space between words.
+fn model_table(plots: [Plot], names: [Text]) -> List<Text> {
+  plants = plots.map(plot => plot.beds.filter_map(bed => bed.plant))
+  weights = plants.map(
+    own => own.filter(plant => plant.crop == :pumpkin).map(plant => plant.worth).max() else 0
+  )
+
+  var rows = List<(Int, Text)>()
+  for plot, name in names {
+    sales = plants[plot].sum(plant => match (plant.crop, plant.age) {
+      (:lettuce, 2..) | (:beans, 3..) | (:tomato, 3..) => plant.worth
+      else => 0
+    })
+
+    pounds = weights[plot]
+    var won = List<(Text, Int)>()
+    if pounds >= 45 { won.push(("rosette", 25)) }
+    if pounds > 0 and weights.all(other => other <= pounds) { won.push(("best in show", 10)) }
+
+    score = plots[plot].coins + sales + pounds + won.sum(prize => prize.1)
+    awards = won.map(((prize, amount)) => " {prize} +{amount}").join(",")
+    rows.push((score, "{name} {score} {plots[plot].coins} {sales} {pounds} lb{awards}"))
+  }
+
+  rows
+    .sorted_by(row => -row.0)
+    .map(((score, row)) => "{1 + rows.count(other => other.0 > score)}. {row}")
+}
+
+fn rows_of(page: Str) -> List<Text> {
+  page.lines().filter(line => line.contains(" lb")).map(line => line.words().list().join(" "))
+}
+
+// The numbers lie close together, so that ties and pumpkins of about 45 pounds are common.
+fn mixed_plot(edit chance: random.Rng) -> Plot {
+  var plot = Plot { coins: chance.below(4) + 100 * chance.below(2) }
+  planted = chance.below(10)
+  for edit bed in plot.beds {
+    bed.weeds = Weeds.all[chance.below(4)]
+    if chance.below(9) < planted {
+      worth = chance.below(4) + 43 * chance.below(2)
+      bed.plant = Plant { crop: Crop.all[chance.below(5)], age: chance.below(6), worth }
+    }
+  }
+
+  plot
+}
+
+test "the show's table is right for any mix of beds" (seed: Int) {
+  var chance = random.new(seed)
+  for size in 2..=12 {
+    plots = List.filled_by(size, _ => mixed_plot(edit chance))
+    names = List.filled_by(size, plot => "g{plot}")
+    expect rows_of(show_table(show.judge(plots), names)) == model_table(plots, names)
+  }
+}
+
+test "the show judges the plots that the last week left" (seed: Int, size: RingSize) {
+  game = samples.played_season(seed, size)
+  plots = game.weeks[11].reports.map(report => report.plot())
+  expect rows_of(of_show(game)) == model_table(plots, game.names())
 }
