@@ -1,17 +1,6 @@
 # Notes
 
 ## Open questions
-- **How sealed is a plan?** Any player may have to resolve the week while the others are away, so
-  every player's copy of the program has to be able to read every plan. No command shows a plan
-  before its week closes, but a player can copy the folder and close the week in the copy, which
-  shows them all. So can anyone who may read the folder and set a clock forward, and a player could
-  also forge the file. Stopping that takes a trusted referee, which SPEC.md rules out, or a second
-  visit each week to open one's own plan. `ps` also shows a plan for the moment that its command
-  runs. Reading plans from standard input would stop that much.
-- **Does the season wait if nobody looks?** It doesn't. A week opens at the moment that the one
-  before it closed, and not when somebody noticed, or the schedule would depend on who looked when.
-  So several weeks can close at one visit, and one visit by a clock that's far ahead ends the
-  season for good. The alternative is to close one week at a visit, and open the next from then.
 - **Is IŞIK the same gardener as Işık?** Not today. Case follows Unicode's default, which pairs I with
   i, so Turkish ı and İ have to be typed as they were joined. Taking all four as one letter could
   merge two gardeners of a season that's under way.
@@ -44,6 +33,8 @@ RULES.txt has the rules of play.
   shown as it was joined.
 - A remark is one line, with no control characters.
 - A week stays open for 24 hours, or for `--round`, which is from a second to a year.
+- The season doesn't wait if nobody looks. A week opens at the moment that the one before it closed,
+  so one visit may close several.
 - A plan is late from the very moment of the deadline, by the clock as it's read once the command has
   the lock. A clock that's set back doesn't reopen a week that has resolved, and if it shows a time
   before the week opened, the last plan closes the week as of its opening.

@@ -44,7 +44,9 @@ plan, and 4 for trouble with the folder.
 
 Plans are sealed as an envelope is. No command shows or replaces another user's, but anyone who may
 read the folder could peek, as by closing the week in a copy of it, and anyone who may write to it
-could forge one. The game also trusts your clocks: one that's ahead closes weeks early.
+could forge one. `ps` can also show a plan while its command runs. The seed is kept on the same
+trust, since it's in the folder too. The game also trusts your clocks: one that's ahead closes weeks
+early.
 
 ## What's proved
 These hold for every command that runs to its end. That none crashes is only tested.
