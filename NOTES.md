@@ -48,7 +48,7 @@ RULES.txt has the rules of play.
 - A command gives up if another holds the lock for 15 seconds, but `wait` keeps trying. It's safe to
   delete `.lock` then. Of two commands that overlap, one may have to be run again.
 - If `wait` can't watch the folder, as when inotify is used up, it looks once a second. It still
-  exits with 4 if the season is damaged or removed, or another is begun in its place.
+  exits with 4 if the season is damaged or removed, or if it finds a different one in its place.
 - A folder holds one season. A sticky one, such as /tmp itself, is refused, since players couldn't
   replace each other's saves there.
 - A season that's damaged, or was written under other rules, is refused and left as it is.

@@ -76,12 +76,12 @@ These hold for every command that runs to its end. That none crashes is only tes
   about it is only tested.
 - **Rosettes.** Nobody wins one unless a plot beside theirs had flowers in some week of the season.
   That one can be won is only tested.
-- **The show.** Each plot has one entry. Its score is its purse, every ripe crop, its heaviest pumpkin
-  and the prizes that RULES.txt gives it, and it's placed behind just those that scored more. The
-  claims have their own copy of the rules' numbers. Printing the table is only tested.
+- **The show.** Each plot has one entry. Its score is its purse, every ripe crop, its heaviest
+  pumpkin and the prizes that RULES.txt gives it, and it's placed behind just those that scored more.
+  The claims have their own copy of the rules' numbers. Printing the table is only tested.
 
-The other proofs share some small definitions with the code, such as when a crop is ripe and what a bed
-holds, so those are only tested too.
+The other proofs share some small definitions with the code, such as when a crop is ripe and what a
+bed holds, so those are only tested too.
 
 ## What's only tested
 - That the lock and the save make each change happen once or not at all. That's tried with simulated
