@@ -1,19 +1,15 @@
 # Notes
 
 ## Open questions
-- **Is IŞIK the same gardener as Işık?** Not today. Case follows Unicode's default, which pairs I with
-  i, so Turkish ı and İ have to be typed as they were joined. Taking all four as one letter could
-  merge two gardeners of a season that's under way.
-- **Should letters that show nothing be refused too?** The four Hangul fillers (U+115F, U+1160,
-  U+3164 and U+FFA0) are letters, so ann followed by one can join beside ann. So can ann with a
-  Cyrillic а. Seasons under way may have such names, so only `join` could refuse them.
+None.
 
 ## Rules that must always hold
 1. The harvest is the same whichever of us filed first, and whoever happened to resolve the week.
 2. Each week resolves exactly once, even after a crash, and what happened in it never changes.
-3. My plan counts whole, or I'm told that it's late and my earlier one counts. It never slips into
-   another week.
-4. A week closes when we've all filed or at its deadline, and never sooner.
+3. A plan that I file counts whole, or I'm told that it's late and what counted instead. It never
+   slips into another week.
+4. A week closes when we've all filed or at its deadline, and never sooner. A plan ahead isn't
+   filing.
 5. Nobody else sees or replaces my plan while the week is open.
 6. Paying a neighbor neither makes nor loses coins, and nobody ends up in debt.
 7. Nobody grows a prize pumpkin without a neighbor's flowers.
@@ -21,8 +17,14 @@
 9. The account tells me truly whose beans, flowers or weeds reached my beds.
 10. Until the show, the game tells whoever began the season no more of its weather and weeds than it
     tells the rest of us.
-11. A name means one gardener, however its case and accents are typed.
+11. A name means one gardener, however its case and accents are typed. Turkish ı and İ are letters
+    of their own.
 12. The show counts all that the rules say I've earned, and places us by that alone.
+13. My plan ahead counts just when its week reaches the deadline without my plan, and the same
+    whoever resolves it, however late.
+14. Until then nobody else can see it, change it or tell that I have one. They only learn of it from
+    the account of a week in which it counted.
+15. An `ahead` changes all of its weeks or none, even after a crash.
 
 ## Other rules
 RULES.txt has the rules of play.
@@ -40,7 +42,16 @@ RULES.txt has the rules of play.
   before the week opened, the last plan closes the week as of its opening.
 - Sending the very plan that counted in a closed week succeeds, and says so, so it's safe to repeat
   a `plan` that was cut off. A `say` that's repeated may be heard twice.
-- A gardener who files nothing does nothing that week. Their crops and weeds still grow.
+- A gardener who files nothing, and has no plan ahead, does nothing that week. Their crops and weeds
+  still grow.
+- Where a plan ahead counted, what was left of it is the plan that counted. A late `plan` or `ahead`
+  is told so, and a `plan` of just that succeeds as a repeat.
+- An `ahead` whose first week has closed is late whatever its words are, even if they're mistyped,
+  too many or the very ones that counted. None of its weeks changes.
+- `ahead` with weeks and no words is a mistyped command, so that a slip can't remove a plan.
+- A plan ahead can only pay a gardener who has already joined.
+- `ahead` lists the open week's plan ahead even once I've filed, though it won't count. The overview
+  shows it until I file, whole, since nothing is skipped before the deadline.
 - Gardeners who tie share a place, and each gets the whole prize for best in show. If no pumpkin
   weighs anything, nobody gets it.
 - Anyone who can open the folder may look at the map and the accounts, without joining. One who
@@ -51,5 +62,7 @@ RULES.txt has the rules of play.
   exits with 4 if the season is damaged or removed, or if it finds a different one in its place.
 - A folder holds one season. A sticky one, such as /tmp itself, is refused, since players couldn't
   replace each other's saves there.
-- A season that's damaged, or was written under other rules, is refused and left as it is.
+- A season that's damaged, or was written under other rules, is refused and left as it is. One from
+  before plans ahead carries on. Older copies refuse it once this one has saved it, whether or not
+  anyone has planned ahead.
 - Deadlines are shown in local time, or in UTC if the time zone is unknown.
