@@ -33,7 +33,9 @@ you share. Each of you joins from your own account, and needs no `--as`.
 
 A name may have combining marks, as राम and น้ำ do, and an accented letter is the same whether it's
 typed as one character or two. An older copy of the game may refuse a season with such a name, and
-call it damaged, so have everyone update first.
+call it damaged, so have everyone update first. Names that only look alike, such as ann with a Latin
+a and with a Cyrillic а, are different gardeners. So are those that differ by Turkish ı, such as Işık
+and IŞIK.
 
 Whoever chooses a seed can know its weather and weeds, so leave `--seed` out of a real contest. No
 command prints the seed until week 12 has resolved. Then it follows the show's table, so that you can
@@ -102,7 +104,7 @@ bed holds, so those are only tested too.
 - That no command prints the seed before the show, in any week, and that up to week 2 every command
   answers alike for two seeds that only differ beyond the forecast.
 - Which names are taken, with every mark in Unicode, and that a name means one gardener in each of
-  its spellings, with every letter but Turkish ı (see NOTES.md).
+  its spellings, with every letter but Turkish ı.
 - That `wait` prints the same within three seconds if inotify fails, and stays idle. The refusals
   are injected, in the simulation and in real system calls.
 - Reading plans, the answer to a late one, the map and the forecast, by examples.
