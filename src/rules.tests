@@ -3,15 +3,20 @@
 //
 // If this test fails, you've changed a rule. Raise the number in shed.stet, and add a row for it.
 // Never change a row, since copies that play by it are still in use.
+import bytes { Bytes }
 import codec
 import sha256
-import server/scenarios { read_file_bytes, run_command }
+import server/scenarios { move_clock, read_file_bytes, run_command, write_file }
 import ./garden { Bed, Crop, Plant, Plot, Reach, Weeds }
 import ./growth { Conditions }
 import ./main
+import ./plans { Plan }
+import ./roster { Gardener }
 import ./samples
+import ./season { Notice, Round }
 import ./show
 import ./weather
+import ./week { Report }
 
 table Rules | skies: Str     | growth: Str    | seasons: Str   | show: Str {
   rules_1   | "1fbc49bf655e" | "4c748de5dd05" | "db5ba0c2714e" | "db89bd31aab2"
@@ -74,12 +79,38 @@ fn growth_of_every_bed() -> Text {
   fingerprint(record)
 }
 
-// The saved form has every plan that was taken, every report and every week's closing time.
-fn seasons() -> Text {
-  fingerprint(
-    List.filled_by(30, seed => samples.played_season(seed, 2 + seed % 3).encode()).join([])
-  )
+// A finished season as rules 1 saved it, with every plan that was taken, every report and every
+// week's closing time. A field that's added to Season leaves this fingerprint alone.
+data Record {
+  seed: Int,
+  round: Round,
+  gardeners: List<Gardener>,
+  plots: List<Plot>,
+  weeks: List<WeekRecord>,
+  notices: List<Notice>,
+  deadline: Moment?,
+  filed: List<Plan?>,
 }
+
+data WeekRecord { closed: Moment, reports: List<Report> }
+
+Record is Bytes
+
+fn season_record(seed: Int) -> List<u8> {
+  game = samples.played_season(seed, 2 + seed % 3)
+  bytes.encode(Record {
+    seed,
+    round: game.round,
+    gardeners: game.gardeners,
+    plots: game.plots,
+    weeks: game.weeks.map(past => WeekRecord { closed: past.closed, reports: past.reports }),
+    notices: game.notices,
+    deadline: game.deadline,
+    filed: List.filled(game.plots.size, none),
+  })
+}
+
+fn seasons() -> Text { fingerprint(List.filled_by(30, season_record).join([])) }
 
 // Pumpkins of every weight, two to a weight, with other crops of every age beside them.
 fn shows() -> Text {
@@ -105,4 +136,42 @@ test "no rule of play changes while the rules number stays" with scenarios {
   rules = current_rules()
   expect [skies(), growth_of_every_bed(), seasons(), shows()]
     == [rules.skies, rules.growth, rules.seasons, rules.show]
+}
+
+// A copy that played by rules 1 saved this, after these commands.
+const old_season: [u8] = embed "rules_1.season"
+
+const old_commands: List<Text> = [
+  "new --seed 1",
+  "join ann",
+  "join bob",
+  "start",
+  "--as ann plan 1 sow lettuce b1, pay bob 2",
+  "--as bob plan 1 sow beans a1",
+  "--as bob plan 2 hoe c",
+  "--as bob say Hello",
+]
+
+// Lists what the gardeners are told as they play on from the season that `begin` leaves.
+fn rest_of_season(begin: fn()) -> List<Text> {
+  var told = List<Text>()
+  scenarios.run(main.main, autostart: false, () => {
+    begin()
+    for command in ["account 1", "--as ann plan 2 sow tomato a2", "--as ann plan 3 pick b1"] {
+      result = run_command(command)
+      expect result.exit_code == 0
+      told.append(result.stdout.lines().map(line => Text(line.cut_text("(in ").0)))
+    }
+
+    move_clock(12 * 24h)
+    for week in 1..=12 { told.push(run_command("account {week}").stdout) }
+  })
+
+  told
+}
+
+test "a season that was begun under rules 1 carries on" with scenarios {
+  expect rest_of_season(() => write_file("season", old_season)) == rest_of_season(() => {
+    for command in old_commands { expect run_command(command).exit_code == 0 }
+  })
 }
