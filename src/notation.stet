@@ -1,5 +1,6 @@
 // Plans as gardeners type and read them, such as "sow beans c2, hoe a".
 import unicode
+import ./ahead { Skip }
 import ./deals { Condition, Payment }
 import ./garden { Column, Crop, Spot }
 import ./plans { Job, Plan }
@@ -102,4 +103,11 @@ fn payment_text(payment: Payment, names: [Text]) -> Text {
 pub fn plan_text(plan: Plan, names: [Text]) -> Text {
   if plan == Plan {} { return "rest" }
   (plan.jobs.map(job_text) + plan.payments.map(payment => payment_text(payment, names))).join(", ")
+}
+
+pub fn skip_text(skip: Skip, names: [Text]) -> Text {
+  match skip {
+    :job(job, reason) => "{job_text(job)}: {reason.words}"
+    :payment(payment) => "{payment_text(payment, names)}: too few coins"
+  }
 }

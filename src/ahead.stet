@@ -1,0 +1,62 @@
+// Plans that are left for weeks away. Their gardener couldn't know what the plot would be like, so
+// whatever doesn't suit it at the deadline is skipped.
+import ./deals { Payment }
+import ./garden { Column, Plot, Spot }
+import ./plans { Job, Plan }
+import ./weather { Weather }
+
+pub table Reason | words: Str {
+  no_time        | "no time"
+  bed_in_use     | "bed in use"
+  bed_empty      | "bed empty"
+  not_ripe       | "not ripe"
+  no_weeds       | "no weeds"
+  not_hot        | "not hot"
+}
+
+// A payment is only ever skipped for want of coins.
+pub type Skip = job(Job, Reason) | payment(Payment)
+
+// What's left of a plan ahead, and what was skipped, in order, with the jobs first.
+pub data Fitted { left: Plan = Plan {}, skipped: List<Skip> = [] }
+
+fn has_weeds(plot: Plot, column: Column) -> Bool {
+  Spot.all.any(spot => spot.column == column and plot.bed(spot).weeds != :clear)
+}
+
+// `done` has the earlier jobs that weren't skipped.
+fn reason_to_skip(job: Job, done: List<Job>, plot: Plot, weather: Weather) -> Reason? {
+  match (Plan { jobs: done + [job] }.problem(plot), job) {
+    (some(:too_many_jobs), _) => :no_time
+    (some(:bed_in_use(_)), _) => :bed_in_use
+    (some(:bed_empty(_)), _) => :bed_empty
+    (some(:not_ripe(_)), _) => :not_ripe
+    (_, :hoe(column)) if not has_weeds(Plan { jobs: done }.dig(plot).plot, column) => :no_weeds
+    (_, :water(_)) if weather != :hot => :not_hot
+    else => none
+  }
+}
+
+// Cuts a plan ahead down to one that its week can carry out whole.
+pub fn fit(plan: Plan, plot: Plot, weather: Weather) -> Fitted {
+  var fitted = Fitted {}
+  for job in plan.jobs {
+    if reason_to_skip(job, fitted.left.jobs, plot, weather) is some(reason) {
+      fitted.skipped.push(:job(job, reason))
+    } else {
+      fitted.left.jobs.push(job)
+    }
+  }
+
+  var purse = plot.coins
+  for payment in plan.payments {
+    if payment.coins > purse {
+      fitted.skipped.push(:payment(payment))
+    } else {
+      purse -= payment.coins
+      fitted.left.payments.push(payment)
+    }
+  }
+
+  fitted
+}
