@@ -20,17 +20,19 @@ import ./week { Report }
 
 table Rules | skies: Str     | growth: Str    | seasons: Str   | show: Str {
   rules_1   | "1fbc49bf655e" | "4c748de5dd05" | "db5ba0c2714e" | "db89bd31aab2"
+  rules_2   | "1fbc49bf655e" | "4c748de5dd05" | "db5ba0c2714e" | "db89bd31aab2"
 }
 
 fn fingerprint(record: [u8]) -> Text { codec.hex(sha256.sha256(record)[..6]) }
+
+fn saved_season() -> List<u8> { read_file_bytes("season") else panic("a season was saved") }
 
 // The rules that a new season is marked with.
 fn current_rules() -> Rules {
   var header = ""
   scenarios.run(main.main, autostart: false, () => {
     expect run_command("new").exit_code == 0
-    saved = read_file_bytes("season") else panic("`new` saved a season")
-    header = saved.cut('\n').0.utf8_lossy()
+    header = saved_season().cut('\n').0.utf8_lossy()
   })
 
   number = header.trim_prefix("over the garden fence, rules ")
@@ -133,9 +135,12 @@ fn shows() -> Text {
 }
 
 test "no rule of play changes while the rules number stays" with scenarios {
-  rules = current_rules()
-  expect [skies(), growth_of_every_bed(), seasons(), shows()]
-    == [rules.skies, rules.growth, rules.seasons, rules.show]
+  found = [skies(), growth_of_every_bed(), seasons(), shows()]
+
+  // This copy also plays the seasons of rules 1, in turn with copies that know no others.
+  for rules in [current_rules(), :rules_1] {
+    expect found == [rules.skies, rules.growth, rules.seasons, rules.show]
+  }
 }
 
 // A copy that played by rules 1 saved this, after these commands.
@@ -173,5 +178,28 @@ fn rest_of_season(begin: fn()) -> List<Text> {
 test "a season that was begun under rules 1 carries on" with scenarios {
   expect rest_of_season(() => write_file("season", old_season)) == rest_of_season(() => {
     for command in old_commands { expect run_command(command).exit_code == 0 }
+  })
+}
+
+test "a look leaves an old season as it is, and any change marks it with today's rules"
+    with scenarios {
+  scenarios.run(main.main, autostart: false, () => {
+    write_file("season", old_season)
+    expect run_command("").exit_code == 0 and saved_season() == old_season
+    expect run_command("--as ann say Hello").exit_code == 0
+    expect saved_season().starts_with("over the garden fence, rules 2\n")
+  })
+}
+
+test "a season whose rules number was changed is refused" with scenarios {
+  scenarios.run(main.main, autostart: false, () => {
+    expect run_command("new").exit_code == 0
+    var saved = each(saved_season(), copy old_season)
+    at = saved.find_or_end('\n') - 1
+    number: u8 = each('0', '1', '2', '3')
+    is_same = saved[at] == number
+    saved[at] = number
+    write_file("season", saved)
+    expect run_command("").exit_code == if is_same { 0 } else { 4 }
   })
 }

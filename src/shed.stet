@@ -25,7 +25,11 @@ const patience = 15s
 
 // Raise this number whenever a rule of the game changes. Otherwise the outcome of a week would
 // depend on whose version of the program resolved it. rules.tests fails if you forget.
-const header = "over the garden fence, rules 1\n"
+const header = "over the garden fence, rules 2\n"
+
+// Rules 1 only lacked plans ahead, so their seasons carry on. Every save has the new header, or an
+// older copy's refusal would give away that somebody has planned ahead.
+const rules_1_header = "over the garden fence, rules 1\n"
 
 pub type Trouble =
   | no_season
@@ -87,6 +91,9 @@ fn take_turn(folder: io.Folder) -> io.File {
   lock
 }
 
+// It covers the header, so that damage can't turn one rules number into the other.
+fn checksum(body: [u8]) -> [u8; 32] { sha256.sha256(concat([header, body])) }
+
 fn load(folder: io.Folder) -> Season {
   contents = folder.read(season_name)
 
@@ -94,9 +101,15 @@ fn load(folder: io.Folder) -> Season {
   // that a power cut could still undo.
   folder.sync()
 
-  rest = contents.strip_prefix(header) else fail Trouble.other_rules
-  if rest.size < 32 or sha256.sha256(rest[32..]) != rest[..32] { fail Trouble.damaged }
-  season.decode(rest[32..]) else fail Trouble.damaged
+  is_old = contents.starts_with(rules_1_header)
+  rest = contents.strip_prefix(if is_old { rules_1_header } else { header })
+    else fail Trouble.other_rules
+  if rest.size < 32 { fail Trouble.damaged }
+
+  body = rest[32..]
+  sum = if is_old { sha256.sha256(body) } else { checksum(body) }
+  if sum != rest[..32] { fail Trouble.damaged }
+  season.decode(body) else fail Trouble.damaged
 }
 
 // Puts `game` in the place of `was`, which is none for a new season. It gives way to a command
@@ -139,7 +152,7 @@ fn replace_season(folder: io.Folder, was: read Season?, game: Season) {
   }
 
   body = game.encode()
-  draft.file.add(concat([header, sha256.sha256(body), body]))
+  draft.file.add(concat([header, checksum(body), body]))
   draft.file.sync()
   folder.rename(draft.name, season_name) catch e {
     if e.reason is :missing { fail e }
