@@ -9,6 +9,7 @@ import terminal
 import unix { Process }
 import zone
 import ./account
+import ./ahead { Weeks }
 import ./garden { Plot }
 import ./map
 import ./notation
@@ -74,15 +75,16 @@ data Options {
 }
 
 type Command =
-  | new(Setup)                          // begin a season in the folder
-  | join(name: Name)                    // take a plot
-  | start                               // open the first week, once everyone has joined
+  | new(Setup)  // begin a season in the folder
+  | join(name: Name)  // take a plot
+  | start  // open the first week, once everyone has joined
   | plan(week: WeekNumber, job: Words)  // file your plan for a week, or replace it
-  | say(word: Remarks)                  // tell your neighbors something
-  | status                              // show the map, the weather and who has filed (the default)
-  | account(week: WeekNumber?)          // show what happened in a week, by default the latest
-  | wait(week: WeekNumber?)             // listen until a week resolves, by default the open one
-  | rules                               // explain how to play
+  | ahead(weeks: Weeks?, job: List<Text>)  // leave a plan for weeks away, or list those you've left
+  | say(word: Remarks)  // tell your neighbors something
+  | status  // show the map, the weather and who has filed (the default)
+  | account(week: WeekNumber?)  // show what happened in a week, by default the latest
+  | wait(week: WeekNumber?)  // listen until a week resolves, by default the open one
+  | rules  // explain how to play
 
 type WeekNumber = Int where 1 <= it <= season_weeks
 type Words = List<Text> where it.size > 0
@@ -143,6 +145,11 @@ Late is Shown {
   }
 }
 
+fn too_late(game: Season, seat: Seat, week: Int) -> Late {
+  counted = game.own_plan(seat, week)
+  Late { week, counted: counted.map(plan => notation.plan_text(plan, game.names())) }
+}
+
 // `is_repeat` is true if the week had already closed with this very plan.
 data Receipt { visit: Visit, is_repeat: Bool }
 
@@ -168,10 +175,8 @@ fn file_plan(folder: Path, name: Text?, week: WeekNumber, text: Str) -> Receipt 
     plan = notation.read_plan(text, game.names())
     game.file(seat, week, plan, now) catch season.Refusal.late {
       // Someone whose program died before it could answer has to be able to try again.
-      counted = game.own_plan(seat, week)
-      is_repeat = counted == plan
-      if is_repeat { return }
-      fail Late { week, counted: counted.map(was => notation.plan_text(was, game.names())) }
+      is_repeat = game.own_plan(seat, week) == plan
+      if not is_repeat { fail too_late(game, seat, week) }
     }
   })
 
@@ -186,6 +191,20 @@ fn answer_plan(receipt: Receipt, name: Text?, week: WeekNumber) -> Text {
 
   if week < game.next_week() { return "You filed last. " + news(receipt.visit, week, name) }
   status.own_plan(game, my_seat(game, name)) + status.waiting_for(game)
+}
+
+fn leave_plan(folder: Path, name: Text?, weeks: Weeks, text: Str) -> Visit {
+  shed.visit(folder, (edit game, _) => {
+    seat = my_seat(game, name)
+
+    // The visit has already closed each week whose deadline has come.
+    if weeks.first < game.next_week() { fail too_late(game, seat, weeks.first) }
+    game.plan_ahead(seat, weeks, notation.read_plan(text, game.names()))
+  })
+}
+
+fn plans_ahead(visit: Visit, name: Text?) -> Text {
+  status.own_plans_ahead(visit.game, my_seat(visit.game, name))
 }
 
 fn map_of(game: Season, plots: [Plot]) -> Text {
@@ -266,6 +285,8 @@ fn run(options: Options, folder: Path) -> Text {
     :join(new_name) => join(folder, new_name)
     :start => start(folder, name)
     :plan(week, jobs) => answer_plan(file_plan(folder, name, week, jobs.join(" ")), name, week)
+    :ahead(some(weeks), jobs) => plans_ahead(leave_plan(folder, name, weeks, jobs.join(" ")), name)
+    :ahead(none, _) => plans_ahead(shed.look(folder), name)
     :say(words) => say(folder, name, words)
     :wait(week) => wait(folder, name, week)
     :rules => rules

@@ -188,6 +188,10 @@ const probes: List<Text> = [
   "plan 2 sow flowers c2",
   "plan 2 pay ann 11",
   "plan 2 pay ann 1 if flowers c2",
+  "ahead",
+  "ahead 1-3 hoe a",
+  "ahead 2-3 rest",
+  "ahead 2-3 pick c2, pay ann 11",
 ]
 
 // Lists all that a user is told by each probe, by default another one than Ann. Every probe begins
@@ -624,5 +628,81 @@ test "the show sells every ripe crop" with scenarios {
       1.  ann     38     10          28     0 lb
       2.  bob     10     10           0     0 lb
       """)
+  })
+}
+
+// Lists a plan as `ahead` does.
+fn listed(weeks: [Int], plan: Str) -> Text {
+  weeks.map(week => "Your plan ahead for week {week}: {plan}\n").join("")
+}
+
+const no_plans_ahead = "You have no plans ahead.\n"
+
+test "plans ahead can be left, replaced and removed, even before the start" with scenarios {
+  with_lobby(() => {
+    long = "pick b1, sow lettuce b1, water b, hoe a, hoe b, pay bob 20 if flowers c2"
+    words = "pay BOB 20 if flowers c2, pick b1 sow lettuce b1, water b, hoe a, hoe b"
+    expect fence("--as ann ahead 2-4 {words}") == listed([2, 3, 4], long)
+    expect fence("--as ann ahead 1-2 sow beans a1")
+      == listed([1, 2], "sow beans a1") + listed([3, 4], long)
+
+    picks = "pick a1, pick b1, pick c1, pick a2, pick b2, pick c2, pick a3, pick b3"
+    expect run_command("--as ann ahead 4-5 {picks}, pick c3")
+      == refusal(1, "a plan ahead can have up to 8 jobs")
+
+    left = listed([1], "sow beans a1") + listed([4], long)
+    expect fence("--as ann ahead 2-3 rest") == left
+    expect fence("--as bob ahead") == no_plans_ahead
+    expect fence("--as bob ahead 12 {picks}, pay ann 1") == listed([12], "{picks}, pay ann 1")
+    expect fence("--as ann ahead") == left
+    expect fence("--as ann ahead 1-12 rest") == no_plans_ahead
+  })
+}
+
+test "an `ahead` with mistyped weeks or words changes nothing" with scenarios {
+  with_lobby(() => {
+    left = fence("--as ann ahead 5-5 hoe a")
+    for weeks in ["0", "13", "0-5", "5-13", "7-5", "5-", "-5", "5-6-7", "5--7", "5-+7", "5,7", ""] {
+      refused = run_command("--as ann ahead {weeks} rest")
+      expect refused.exit_code == 2 and refused.stdout == "" and refused.stderr.contains("WEEKS")
+    }
+
+    for words in ["", "hoe d", "pay cat 1"] {
+      expect run_command("--as ann ahead 5 {words}").exit_code == 2
+    }
+
+    expect fence("--as ann ahead") == left and left == listed([5], "hoe a")
+  })
+}
+
+test "only its own user lists or changes a plot's plans ahead" with scenarios {
+  with_lobby(() => {
+    left = fence("--as ann ahead 1 hoe a")
+    for command in ["ahead", "ahead 1 rest"] {
+      expect as_stranger(command) == refusal(1, "you have no plot here")
+      expect as_stranger("--as ann {command}") == refusal(1, "that plot belongs to another user")
+      expect run_command(command).exit_code == 1
+    }
+
+    expect fence("--as ann ahead") == left
+  })
+}
+
+test "an `ahead` whose first week has closed is late, whatever it says" with scenarios {
+  with_week_open(() => {
+    _ = fence("--as ann ahead 1-2 hoe b")
+    move_clock(24h)
+    for words in ["hoe a", "sow beans c2", "rest", "hoe d", "hoe a ".repeat(9)] {
+      expect run_command("--as ann ahead 1-3 {words}")
+        == refusal(3, "late: week 1 has closed, and your earlier plan counted: sow beans c2")
+    }
+
+    expect run_command("--as bob ahead 1 rest")
+      == refusal(3, "late: week 1 has closed, and you had no plan")
+    expect fence("--as ann ahead") == listed([2], "hoe b")
+
+    move_clock(11 * 24h)
+    expect fence("--as ann ahead") == no_plans_ahead
+    expect run_command("--as ann ahead 12 hoe a").exit_code == 3
   })
 }

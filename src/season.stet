@@ -3,6 +3,7 @@
 part arrivals
 
 import bytes { Bytes }
+import ./ahead { Weeks }
 import ./deals
 import ./garden { Plot }
 import ./growth
@@ -47,6 +48,8 @@ pub type Season {
   pub readonly deadline: Moment? = none,
   // The open week's plans, by plot. This is private, which keeps them sealed.
   filed: List<Plan?> = [],
+  // The plans ahead for the weeks that haven't closed, by plot and week. They're sealed too.
+  left_ahead: Map<(Size, Int), Plan> = Map(),
 }
   claim @plots.size == @gardeners.size and @filed.size == @gardeners.size
   claim @weeks.size <= season_weeks and (@deadline is none or @weeks.size < season_weeks)
@@ -159,6 +162,7 @@ pub type Refusal =
   | not_started
   | not_open_yet
   | late
+  | too_many_jobs_ahead
 
 Refusal is Shown {
   fn text(self) -> Text {
@@ -169,6 +173,7 @@ Refusal is Shown {
       :not_started => "the season hasn't started"
       :not_open_yet => "that week hasn't opened yet"
       :late => "that week has closed"
+      :too_many_jobs_ahead => "a plan ahead can have up to {ahead.most_jobs} jobs"
     }
   }
 }
@@ -213,6 +218,26 @@ fn Season.plan_of(self, plot: Size, week: Int) -> Plan? {
   if week <= @weeks.size { @weeks[week - 1].reports[plot].plan } else { @filed[plot] }
 }
 
+// It's none once the week has closed.
+pub fn Season.own_plan_ahead(self, seat: Seat, week: Int) -> Plan? {
+  @left_ahead.get((seat.plot, week))
+}
+
+// Gives each of the weeks this plan ahead, in place of its old one. An empty plan removes theirs.
+pub fn Season.plan_ahead(edit self, seat: Seat, weeks: Weeks, plan: Plan) {
+  require seat.plot < @gardeners.size, @next_week() <= weeks.first
+  proved require plan.pays_within(@gardeners.size)
+
+  if plan.jobs.size > ahead.most_jobs { fail Refusal.too_many_jobs_ahead }
+  for week in weeks.first..=weeks.last {
+    if plan == Plan {} {
+      @left_ahead.swap_remove((seat.plot, week))
+    } else {
+      @left_ahead[(seat.plot, week)] = plan
+    }
+  }
+}
+
 pub fn Season.join(edit self, gardener: Gardener) {
   if @has_started() { fail Refusal.already_started }
   if roster.find(@gardeners, gardener.name) is not none { fail Refusal.name_taken }
@@ -252,6 +277,7 @@ fn Season.close_week(edit self, at: Moment) {
   @plots = reports.map(report => report.plot())
   @weeks.push(Week { closed: at, reports })
   @filed = List.filled(@plots.size, none)
+  @left_ahead.retain(((_, week), _) => week > @weeks.size)
   @deadline = if @weeks.size < season_weeks { at + @round } else { none }
 }
 

@@ -64,6 +64,16 @@ pub fn own_plan(game: Season, seat: Seat) -> Text {
   "Your sealed plan for week {week}: {notation.plan_text(plan, game.names())}\n"
 }
 
+pub fn own_plans_ahead(game: Season, seat: Seat) -> Text {
+  var text = ""
+  for week in game.next_week()..=season_weeks {
+    plan = game.own_plan_ahead(seat, week) else continue
+    text.add("Your plan ahead for week {week}: {notation.plan_text(plan, game.names())}\n")
+  }
+
+  if text.is_empty() { "You have no plans ahead.\n" } else { text }
+}
+
 pub fn notice_line(game: Season, notice: Notice) -> Text {
   "  {game.gardeners[notice.plot].name}: {notice.remark}\n"
 }
