@@ -124,7 +124,13 @@ pub fn of_week(game: Season, week: Int) -> Text {
   var text = "Week {week} was {game.sky(week).weather.name}.\n"
   for plot, report in reports {
     plan = report.plan.map(filed => notation.plan_text(filed, names)) else "filed no plan"
-    text.add("\n{names[plot]}: {plan}\n")
+    if game.weeks[week - 1].skipped_by(plot) is some(skipped) {
+      text.add("\n{names[plot]} (planned ahead): {plan}\n")
+      for skip in skipped { text.add("  skipped {notation.skip_text(skip, names)}\n") }
+    } else {
+      text.add("\n{names[plot]}: {plan}\n")
+    }
+
     for line in bed_lines(report, plot, names) + money_lines(reports, plot, names) {
       text.add("  {line}\n")
     }

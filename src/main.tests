@@ -706,3 +706,108 @@ test "an `ahead` whose first week has closed is late, whatever it says" with sce
     expect run_command("--as ann ahead 12 hoe a").exit_code == 3
   })
 }
+
+// Week 1 has just opened for an hour. The first weeks are fair, wet and wet.
+fn with_hourly_weeks(scene: fn()) {
+  scenarios.run(main, autostart: false, () => {
+    for command in ["new --seed 1 --round 1h", "join ann", "join bob", "start"] {
+      _ = fence(command)
+    }
+
+    scene()
+  })
+}
+
+// A gardener's heading in a week's account, and the lines directly under it on what was skipped.
+fn heading(week: Int, name: Str) -> List<Text> {
+  var lines = List<Text>()
+  for line in fence("account {week}").lines() {
+    if line.starts_with(if lines.is_empty() { name } else { "  skipped " }) {
+      lines.push(line)
+    } else if not lines.is_empty() {
+      break
+    }
+  }
+
+  lines
+}
+
+test "a plan ahead is fitted to each of its weeks, whenever anyone looks" with scenarios {
+  is_watched = each(false, true)
+  with_hourly_weeks(() => {
+    _ = fence("--as ann ahead 1-3 pick b1, sow lettuce b1, water b, hoe c")
+    for _ in 0..4 {
+      move_clock(1h)
+      if is_watched { _ = fence("--as bob") }
+    }
+
+    move_clock(30m)
+    expect heading(1, "ann") == [
+      "ann (planned ahead): sow lettuce b1",
+      "  skipped pick b1: bed empty",
+      "  skipped water b: not hot",
+      "  skipped hoe c: no weeds",
+    ]
+    expect heading(2, "ann") == [
+      "ann (planned ahead): hoe c",
+      "  skipped pick b1: not ripe",
+      "  skipped sow lettuce b1: bed in use",
+      "  skipped water b: not hot",
+    ]
+    expect heading(3, "ann")
+      == ["ann (planned ahead): pick b1, sow lettuce b1, hoe c", "  skipped water b: not hot"]
+    expect fence("account 3").contains("  ended the week with 14 coins\n\nbob: filed no plan\n")
+    expect heading(4, "ann") == ["ann: filed no plan"]
+  })
+}
+
+test "the week waits for a gardener who planned ahead, and skips what doesn't fit" with scenarios {
+  with_hourly_weeks(() => {
+    jobs = "sow beans a1, sow tomato a1, sow tomato a2, sow tomato a3, sow lettuce b1, pull c1"
+    _ = fence("--as ann ahead 1 {jobs}, pay bob 6 if flowers c2, pay bob 5, pay bob 4")
+    expect fence("--as bob plan 1 rest") == "Your sealed plan for week 1: rest\nWaiting for ann.\n"
+
+    move_clock(1h)
+    expect heading(1, "ann") == [
+      "ann (planned ahead): sow beans a1, sow tomato a2, sow tomato a3, sow lettuce b1, "
+        + "pay bob 6 if flowers c2, pay bob 4",
+      "  skipped sow tomato a1: bed in use",
+      "  skipped pull c1: no time",
+      "  skipped pay bob 5: too few coins",
+    ]
+    expect fence("").contains("ann, 6 coins") and fence("").contains("bob, 14 coins")
+  })
+}
+
+test "a filed plan wins whichever came first, and however the week closes" with scenarios {
+  var commands = ["plan 1 rest", "ahead 1-2 sow beans a1"]
+  if each(false, true) { commands.reverse() }
+  with_hourly_weeks(() => {
+    for command in commands { _ = fence("--as ann {command}") }
+    if each(false, true) {
+      expect not fence("--as bob plan 1 rest").contains("beans")
+    } else {
+      move_clock(1h)
+    }
+
+    expect heading(1, "ann") == ["ann: rest"] and not fence("account").contains("beans")
+    move_clock(1h)
+    expect heading(2, "ann") == ["ann (planned ahead): sow beans a1"]
+  })
+}
+
+test "a plan ahead from before the start counts, even if nothing is left of it" with scenarios {
+  with_lobby(() => {
+    for command in ["--as bob ahead 1 pick a1, pay ann 11 unless beans a1", "join cat", "start"] {
+      _ = fence(command)
+    }
+
+    move_clock(24h)
+    expect heading(1, "bob") == [
+      "bob (planned ahead): rest",
+      "  skipped pick a1: bed empty",
+      "  skipped pay ann 11 unless beans a1: too few coins",
+    ]
+    expect heading(1, "cat") == ["cat: filed no plan"]
+  })
+}

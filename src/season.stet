@@ -3,7 +3,7 @@
 part arrivals
 
 import bytes { Bytes }
-import ./ahead { Weeks }
+import ./ahead { Fitted, Skip, Weeks }
 import ./deals
 import ./garden { Plot }
 import ./growth
@@ -18,7 +18,15 @@ import ./week { Report }
 pub type Round = Duration where 1s <= it <= 365 * 24h, "has to be from a second to a year"
 
 // A week that has resolved, with a report for each plot.
-pub data Week { closed: Moment, reports: List<Report> }
+pub data Week {
+  closed: Moment,
+  reports: List<Report>,
+  // By plot. It's empty for a week that closed under rules 1.
+  skipped: List<List<Skip>?> = [],
+}
+
+// If a plot's plan ahead counted, this is what was skipped, and its report's plan is what was left.
+pub fn Week.skipped_by(self, plot: Size) -> List<Skip>? { try @skipped.get(plot) }
 
 spec fn Week.plans(self) -> [Plan?] { @reports.map(report => report.plan) }
 
@@ -267,21 +275,36 @@ fn Season.opened(self) -> Moment? { (try @deadline) - @round }
 // neither on the time nor on who is asking.
 fn Season.close_week(edit self, at: Moment) {
   proved require @opened() is some(opening) and opening <= at
-  claim @weeks == old @weeks + [Week { closed: at, reports: (old self).outcome() }]
-  claim @plots == (old self).outcome().map(report => report.plot())
+  claim @weeks == old @weeks + [(old self).outcome(at)]
+  claim @plots == (old self).outcome(at).plots()
   claim every plan in @filed { plan is none }
   claim (old self).resolves_to(@weeks[old @weeks.size].reports)
   claim @weeks[old @weeks.size].plans() == old @filed
 
-  reports = @outcome()
-  @plots = reports.map(report => report.plot())
-  @weeks.push(Week { closed: at, reports })
+  resolved = @outcome(at)
+  @plots = resolved.reports.map(report => report.plot())
+  @weeks.push(resolved)
   @filed = List.filled(@plots.size, none)
   @left_ahead.retain(((_, week), _) => week > @weeks.size)
   @deadline = if @weeks.size < season_weeks { at + @round } else { none }
 }
 
-fn Season.outcome(self) -> List<Report> { week.resolve(@plots, @filed, @sky(@next_week())) }
+fn Season.outcome(self, at: Moment) -> Week {
+  stand_ins = List.filled_by(@plots.size, plot => @stand_in(plot))
+  counted = List.filled_by(@plots.size, plot => @filed[plot] else stand_ins[plot]?.left)
+  Week {
+    closed: at,
+    reports: week.resolve(@plots, counted, @sky(@next_week())),
+    skipped: stand_ins.map(fitted => fitted?.skipped),
+  }
+}
+
+// A plan ahead only counts for a gardener who hasn't filed, and so only at the deadline.
+fn Season.stand_in(self, plot: Size) -> Fitted? {
+  if @has_filed(plot) { return none }
+  plan = try @left_ahead.get((plot, @next_week()))
+  ahead.fit(plan, @plots[plot], @sky(@next_week()).weather)
+}
 
 // Whether these are the reports that the open week has with the plans that they name.
 spec fn Season.resolves_to(self, reports: [Report]) -> Bool {

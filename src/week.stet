@@ -9,8 +9,8 @@ import ./weather { Sky }
 // One for each spot.
 pub type BedWeeks = List<BedWeek> where it.size == 9
 
-// What became of one plot in one week. `plan` is none if its gardener filed nothing, and `paid`
-// has those of its payments that fell due.
+// What became of one plot in one week. `plan` is none if its gardener had no plan of either kind,
+// and `paid` has those of its payments that fell due.
 pub data Report {
   plan: Plan?,
   pickings: List<Picking>,
