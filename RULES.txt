@@ -20,6 +20,33 @@ A new plan replaces your old one whole. The week closes when everyone has filed,
 or at its deadline. Then all the jobs are done, the payments are made, the crops
 grow and the weeds spread, in that order. Everyone's plans are then shown.
 
+WEEKS AWAY
+`fence plan` only takes the open week. But once you've joined, you can leave a
+plan ahead of up to 8 jobs, for one week or for a range:
+
+    fence ahead 5-7 pick b1, sow lettuce b1, water b, hoe b
+
+Each of those weeks gets it in place of its old one, and `rest` removes theirs.
+If the first has closed, you're late, and none changes. `fence ahead` lists
+yours. Nobody else learns of one unless it counts.
+
+It isn't filing, so the week still waits for you. It counts at the deadline, if
+you filed no plan for that week, not even `rest`. Its jobs are then tried in
+order, each on the plot as the earlier ones left it. One is skipped, and takes
+no time, for the first of these reasons that applies:
+
+  no time        4 are done already
+  bed in use     you'd sow where something is growing
+  bed empty      there's nothing to pick or pull
+  not ripe       the crop can't be picked
+  no weeds       there's nothing to hoe in that column
+  not hot        the week needs no watering
+
+Payments are taken in order too. One is skipped for too few coins unless it and
+those already taken fit in the purse that you began the week with, whether or
+not their terms are met. What's left counts as any plan does, and the account
+lists what was skipped. If you're late for that week, you're told what was left.
+
 CROPS      ripe after   gains each week
            (weeks)      in sun       in shade
   lettuce  2            2            5

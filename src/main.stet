@@ -130,15 +130,15 @@ fn my_seat(game: Season, name: Text?) -> Seat {
   roster.seat_of(game.gardeners, Process.user(), name)
 }
 
-// `counted` is the plan that stood when the week closed.
-data Late { week: Int, counted: Text? }
+// `counted` is the plan that stood when the week closed, or what was left of a plan ahead.
+data Late { week: Int, counted: Text?, was_ahead: Bool }
 
 Late is Shown {
   fn text(self) -> Text {
-    instead = if @counted is some(plan) {
-      "your earlier plan counted: {plan}"
-    } else {
-      "you had no plan"
+    instead = match @counted {
+      some(plan) if @was_ahead => "your plan ahead counted: {plan}"
+      some(plan) => "your earlier plan counted: {plan}"
+      none => "you had no plan"
     }
 
     "late: week {@week} has closed, and {instead}"
@@ -146,8 +146,11 @@ Late is Shown {
 }
 
 fn too_late(game: Season, seat: Seat, week: Int) -> Late {
-  counted = game.own_plan(seat, week)
-  Late { week, counted: counted.map(plan => notation.plan_text(plan, game.names())) }
+  Late {
+    week,
+    counted: game.own_plan(seat, week).map(plan => notation.plan_text(plan, game.names())),
+    was_ahead: game.weeks[week - 1].skipped_by(seat.plot) is not none,
+  }
 }
 
 // `is_repeat` is true if the week had already closed with this very plan.

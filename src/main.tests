@@ -811,3 +811,54 @@ test "a plan ahead from before the start counts, even if nothing is left of it" 
     expect heading(1, "cat") == ["cat: filed no plan"]
   })
 }
+
+test "the overview shows the open week's plan ahead until its gardener files" with scenarios {
+  with_hourly_weeks(() => {
+    notice = "\nYou haven't filed, so your plan ahead will count at the deadline: "
+    _ = fence("--as ann plan 1 rest")
+    expect fence("--as ann ahead 1-2 sow beans a1") == listed([1, 2], "sow beans a1")
+    expect fence("--as ann").ends_with("Waiting for bob.\nYour sealed plan for week 1: rest\n")
+
+    _ = fence("--as bob ahead 3 pick a1, hoe c")
+    expect fence("--as bob plan 1 rest").contains("You have no plan yet.")
+    expect fence("--as ann").ends_with("Waiting for ann, bob.{notice}sow beans a1\n")
+    expect run_command("--as bob plan 3 hoe c") == refusal(1, "that week hasn't opened yet")
+
+    move_clock(1h)
+    expect fence("--as ann").contains("You have no plan yet.")
+    expect fence("--as bob").ends_with("{notice}pick a1, hoe c\n")
+  })
+}
+
+test "a late command is told what was left of the plan ahead" with scenarios {
+  with_hourly_weeks(() => {
+    _ = fence("--as ann ahead 1-2 sow lettuce b1, hoe a")
+    _ = fence("--as bob ahead 1 hoe a")
+    move_clock(1h)
+
+    late = "late: week 1 has closed, and your plan ahead counted: "
+    for command in [
+      "ahead 1-3 sow beans b1",
+      "ahead 1 sow lettuce b1",
+      "plan 1 sow lettuce b1, hoe a",
+      "plan 1 rest",
+    ] {
+      expect run_command("--as ann {command}") == refusal(3, "{late}sow lettuce b1")
+    }
+
+    expect fence("--as ann ahead") == listed([2], "sow lettuce b1, hoe a")
+    expect run_command("--as bob plan 1 hoe a") == refusal(3, "{late}rest")
+    for repeat in ["--as ann plan 1 sow lettuce b1", "--as bob plan 1 rest"] {
+      expect fence(repeat) == "Week 1 has closed, and that's the plan that counted.\n"
+    }
+  })
+}
+
+test "the rules' sample plan ahead can be left, and they give every reason to skip" with scenarios {
+  with_lobby(() => {
+    text = fence("rules")
+    sample = text.lines().first_where(line => line.starts_with("    fence ahead ")) else ""
+    expect fence("--as ann {sample.trim_prefix("    fence ")}").lines().size == 3
+    expect ahead.Reason.all.all(reason => text.contains("\n  {reason.words}  "))
+  })
+}

@@ -58,10 +58,14 @@ pub fn open_week(game: Season, deadline: Moment, now: Moment, here: Zone) -> Tex
 
 pub fn own_plan(game: Season, seat: Seat) -> Text {
   week = game.next_week()
-  plan = game.own_plan(seat, week)
-    else return "You have no plan yet. File one with `fence plan {week} JOB...`, or see `fence rules`.\n"
-
-  "Your sealed plan for week {week}: {notation.plan_text(plan, game.names())}\n"
+  if game.own_plan(seat, week) is some(plan) {
+    "Your sealed plan for week {week}: {notation.plan_text(plan, game.names())}\n"
+  } else if game.own_plan_ahead(seat, week) is some(plan) {
+    text = notation.plan_text(plan, game.names())
+    "You haven't filed, so your plan ahead will count at the deadline: {text}\n"
+  } else {
+    "You have no plan yet. File one with `fence plan {week} JOB...`, or see `fence rules`.\n"
+  }
 }
 
 pub fn own_plans_ahead(game: Season, seat: Seat) -> Text {
