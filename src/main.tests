@@ -240,6 +240,42 @@ test "nothing that another user is told depends on what's in an open plan" with 
   })
 }
 
+test "nothing that another user is told depends on a plan ahead that hasn't counted"
+    with scenarios {
+  // Ann's plan for week 1 wins over her plan ahead. If she files for week 2, Bob can close that
+  // too.
+  filing = each("status", "plan 2 hoe a")
+  name = each("", "--as ann")
+  scenarios.run(main, autostart: false, other_programs: _ => strangers_main(), () => {
+    for command in ["new --seed 1", "join ann"] { _ = fence(command) }
+    expect as_stranger("join bob").exit_code == 0
+    for command in ["start", "plan 1 rest"] { _ = fence(command) }
+
+    var worlds = List<List<u8>>()
+    worlds.push(read_file_bytes("season") else panic("the plan was saved"))
+    _ = fence("ahead 1-12 sow flowers c2, pick a1, pay bob 3")
+    worlds.push(read_file_bytes("season") else panic("the plan ahead was saved"))
+
+    move_clock(24h + 30s)  // This keeps the time left, in minutes, the same for every probe.
+    told = worlds.map(saved => {
+      write_file("season", saved)
+      _ = fence(filing)
+      told_by_probes(read_file_bytes("season") else panic("week 1 was saved"), name)
+    })
+
+    expect told[0] == told[1]
+  })
+}
+
+test "someone who waits hears nothing of a plan ahead" with scenarios {
+  with_week_open(() => {
+    waiter = start_command("--as ann wait")
+    expect waiter.wait_for_exit(1s) is none
+    _ = fence("--as bob ahead 1-2 hoe a")
+    expect waiter.wait_for_exit(1m) is none and waiter.stdout() == ""
+  })
+}
+
 fn first_word(text: Str) -> Text { text.trim().cut(' ').0 }
 
 test "every command is probed for a leak" with scenarios {

@@ -233,6 +233,59 @@ test "whatever fails, a private umask leaves no lock that shuts the others out" 
   })
 }
 
+const cats_weeks_away = "--as cat ahead 1-3 sow pumpkin a1, pay ann 1"
+
+test "whatever fails, an `ahead` changes all of its weeks or none" with scenarios {
+  with_one_to_file(() => {
+    run_all(["--as cat ahead 2-4 hoe a"])
+    command = each(cats_weeks_away, "--as cat ahead 1-3 rest")
+    check_all_or_nothing(command, reads: ["--as cat ahead"])
+  })
+}
+
+test "whatever fails, plans ahead count once in each week that several notice" with scenarios {
+  with_one_to_file(() => {
+    run_all([cats_weeks_away])
+    move_clock(4 * 24h)
+    _ = simulate(except: [:clock_jump], () => tasks.map_index(3, _ => run_command("account")))
+    power_loss()
+    account = run_command("account").stdout
+    expect account.starts_with("Week 4 ") and account.contains("cat, 7 coins")
+  })
+}
+
+test "an `ahead` and another command act in turn, even with no lock" with scenarios {
+  others = ["--as cat ahead 3-4 hoe b", "--as bob ahead 2-3 hoe c", last_plan]
+  scenarios.run(lock_breaker, autostart: false, () => {
+    leave_one_to_file()
+    reads: List<Text> = ["--as cat ahead", "--as bob ahead", "account"]
+    check_concurrent(cats_weeks_away, each(others), reads: reads, busy: gave_way)
+  })
+}
+
+test "an `ahead` that's paused while the deadline passes counts, or is late and changes no week"
+    with scenarios {
+  with_one_to_file(() => {
+    operation = each(1..=40)
+    (result, noticed) = sim.pause_at_file_operation(
+      operation,
+      48h,
+      () => run_command(cats_weeks_away),
+      _ => {
+        move_clock(25h)
+        run_command("account")
+      },
+    )
+
+    if operation == 40 { expect noticed is none }  // So no operation was left out.
+    if noticed is none { move_clock(25h) }
+
+    has_counted = run_command("account").stdout.contains("cat (planned ahead): sow pumpkin a1")
+    expect result.exit_code == if has_counted { 0 } else { 3 }
+    expect run_command("--as cat ahead").stdout.count("pumpkin") == if has_counted { 2 } else { 0 }
+  })
+}
+
 // An inotify instance is what `open` takes, and a watch is what `add` takes.
 type WatchStep = open | add | read
 
