@@ -7,6 +7,7 @@ import bytes { Bytes }
 import codec
 import sha256
 import server/scenarios { move_clock, read_file_bytes, run_command, write_file }
+import ./ahead { Skip }
 import ./garden { Bed, Crop, Plant, Plot, Reach, Weeds }
 import ./growth { Conditions }
 import ./main
@@ -18,9 +19,9 @@ import ./show
 import ./weather
 import ./week { Report }
 
-table Rules | skies: Str     | growth: Str    | seasons: Str   | show: Str {
-  rules_1   | "1fbc49bf655e" | "4c748de5dd05" | "db5ba0c2714e" | "db89bd31aab2"
-  rules_2   | "1fbc49bf655e" | "4c748de5dd05" | "db5ba0c2714e" | "db89bd31aab2"
+table Rules | skies: Str     | growth: Str    | seasons: Str   | show: Str      | ahead: Str {
+  rules_1   | "1fbc49bf655e" | "4c748de5dd05" | "db5ba0c2714e" | "db89bd31aab2" | ""
+  rules_2   | "1fbc49bf655e" | "4c748de5dd05" | "db5ba0c2714e" | "db89bd31aab2" | "b7db46d317d7"
 }
 
 fn fingerprint(record: [u8]) -> Text { codec.hex(sha256.sha256(record)[..6]) }
@@ -143,6 +144,23 @@ test "no rule of play changes while the rules number stays" with scenarios {
   }
 }
 
+data WeekAway { reports: List<Report>, skipped: List<List<Skip>?> }
+
+WeekAway is Bytes
+
+test "no rule of plans ahead changes while the rules number stays" with scenarios {
+  weeks = List
+    .filled_by(30, seed => samples.season_away(seed, 2 + seed % 3))
+    .flat_map(game => game.weeks)
+    .map(past => WeekAway { reports: past.reports, skipped: past.skipped })
+  expect fingerprint(bytes.encode(weeks)) == current_rules().ahead
+
+  // Every reason to skip has a part in it.
+  skips = weeks.flat_map(past => past.skipped).flat_map(skipped => skipped else [])
+  expect skips.any(skip => skip is :payment(_))
+  expect ahead.Reason.all.all(reason => skips.any(skip => skip is :job(_, why) and why == reason))
+}
+
 // A copy that played by rules 1 saved this, after these commands.
 const old_season: [u8] = embed "rules_1.season"
 
@@ -162,7 +180,12 @@ fn rest_of_season(begin: fn()) -> List<Text> {
   var told = List<Text>()
   scenarios.run(main.main, autostart: false, () => {
     begin()
-    for command in ["account 1", "--as ann plan 2 sow tomato a2", "--as ann plan 3 pick b1"] {
+    for command in [
+      "account 1",
+      "--as bob ahead 2-5 pick a1",
+      "--as ann plan 2 sow tomato a2",
+      "--as ann plan 3 pick b1",
+    ] {
       result = run_command(command)
       expect result.exit_code == 0
       told.append(result.stdout.lines().map(line => Text(line.cut_text("(in ").0)))
@@ -175,7 +198,7 @@ fn rest_of_season(begin: fn()) -> List<Text> {
   told
 }
 
-test "a season that was begun under rules 1 carries on" with scenarios {
+test "a season that was begun under rules 1 carries on, and takes plans ahead" with scenarios {
   expect rest_of_season(() => write_file("season", old_season)) == rest_of_season(() => {
     for command in old_commands { expect run_command(command).exit_code == 0 }
   })

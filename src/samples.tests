@@ -1,6 +1,7 @@
 // Whole seasons of random play. The fingerprints in rules.tests are taken from these, so add a new
 // kind of sample beside them, and leave these as they are.
 import random
+import ./ahead { Weeks }
 import ./deals { Condition, Payment }
 import ./garden { Crop, Spot }
 import ./plans { Job, Plan }
@@ -57,6 +58,36 @@ pub fn played_season(seed: Int, size: RingSize) -> Season {
       now = end + 1h
       game.catch_up(now)
     }
+  }
+
+  game
+}
+
+// It may be empty, or as long as a plan ahead can be.
+pub fn any_plan(edit chance: random.Rng, size: RingSize) -> Plan {
+  var plan = Plan {}
+  for _ in 0..chance.below(9) { plan = longer_plan(edit chance, plan, size) }
+  plan
+}
+
+// Nobody files, and everyone leaves new plans ahead every third week.
+pub fn season_away(seed: Int, size: RingSize) -> Season {
+  var chance = random.new(seed), game = Season(seed, 24h), now = Moment.from_seconds(1_800_000_000)
+  for user in 0..size { game.join(Gardener { name: names[user], user }) }
+  game.start(now)
+
+  for first in 1..=12 by 3 {
+    for user in 0..size {
+      weeks = Weeks { first, last: min(first + chance.below(5), 12) }
+      game.plan_ahead(
+        roster.seat_of(game.gardeners, user, none),
+        weeks,
+        any_plan(edit chance, size),
+      )
+    }
+
+    now += 3 * 24h
+    game.catch_up(now)
   }
 
   game

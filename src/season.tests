@@ -1,5 +1,6 @@
 import random
 import ./notation
+import ./samples
 
 const opening = Moment.from_seconds(1_800_000_000)
 
@@ -75,6 +76,50 @@ test "it makes no difference when, or how often, anyone looks" (seed: Int, hours
   watched.catch_up(opening + 256h)
   ignored.catch_up(opening + 256h)
   expect watched == ignored
+}
+
+// The model keeps the plans ahead and the filed plans in lists of its own, and resolves one week at
+// a time. The season is only looked at when somebody has something to send.
+test "a plan ahead counts just in a week that reaches its deadline without a plan" (seed: Int) {
+  var chance = random.new(seed), season = started(seed), now = opening
+  var plots = List.filled(3, Plot {}), expected = List<Week>()
+  var diaries = List.filled(3, List.filled(13, Plan {}))
+
+  for number in 1..=12 {
+    var filed: List<Plan?> = [none, none, none]
+    for _ in 0..(if chance.below(2) == 0 { 0 } else { chance.below(8) }) {
+      season.catch_up(now)
+      user = chance.below(3)
+      if chance.below(2) == 0 {
+        season.send(user, number, "hoe a", after: now - opening)
+        filed[user] = Plan { jobs: [:hoe(:a)] }
+        if not filed.has(none) { break }
+      } else {
+        first = min(number + chance.below(3), 12)
+        last = min(first + chance.below(6), 12)
+        plan = samples.any_plan(edit chance, 3)
+        season.plan_ahead(roster.seat_of(season.gardeners, user, none), Weeks { first, last }, plan)
+        for away in first..=last { diaries[user][away] = plan }
+      }
+    }
+
+    if filed.has(none) { now += 24h }
+    sky = weather.sky_of(seed, number)
+    var skipped: List<List<Skip>?> = [none, none, none]
+    for user in 0..3 {
+      if filed[user] is not none or diaries[user][number] == Plan {} { continue }
+      fitted = ahead.fit(diaries[user][number], plots[user], sky.weather)
+      filed[user] = fitted.left
+      skipped[user] = fitted.skipped
+    }
+
+    reports = week.resolve(plots, filed, sky)
+    plots = reports.map(report => report.plot())
+    expected.push(Week { closed: now, reports, skipped })
+  }
+
+  season.catch_up(now + 1000h)
+  expect season.weeks == expected and season.left_ahead.is_empty()
 }
 
 test "plans and their replacements can arrive in any order" (seed: Int) {
