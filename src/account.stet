@@ -176,7 +176,7 @@ pub fn of_show(game: Season) -> Text {
     + how_to_replay(game)
 }
 
-// No account depends on what's in an open plan.
+// No account depends on what's in an open plan, or on a plan ahead that hasn't counted.
 pub proof fn keeps_plans_sealed(one: Season, other: Season, plot: Size) {
   require season.differ_in_a_plan(one, other, plot)
   claim every week in 1..=one.weeks.size { of_week(one, week) == of_week(other, week) }

@@ -53,6 +53,21 @@ spec fn latest_plan(season: Season, arrivals: [Arrival], plot: Int) -> Plan? {
   latest_plan(season, arrivals[..arrivals.size - 1], plot)
 }
 
+// Whether a plot's report has its gardener's latest plan, or with none, what's left of their plan
+// ahead.
+spec fn has_latest_plan(report: Report, season: Season, arrivals: [Arrival], plot: Size) -> Bool {
+  week = season.next_week()
+  latest = latest_plan(season, arrivals, plot)
+  plot < season.plots.size
+    and counts(
+      report.plan,
+      latest,
+      season.planned(plot, week),
+      season.plots[plot],
+      season.sky(week).weather,
+    )
+}
+
 // `in_time` has the arrivals that weren't told that they were late.
 data Played { in_time: List<Arrival>, taken: List<Arrival>, reports: List<Report> }
 
@@ -67,10 +82,11 @@ fn play_week(season: Season, arrivals: [Arrival], noticed: Moment) -> Played {
   // Order can make a plan late. It can't get it refused in any other way.
   claim result.taken == result.in_time.filter(arrival => is_workable(season, arrival))
 
-  // The week resolves with each gardener's latest plan, and from nothing else that happened.
+  // The week resolves with each gardener's latest plan or plan ahead, and from nothing else that
+  // happened.
   claim season.resolves_to(result.reports)
   claim result.reports.size == season.plots.size and every plot in 0..season.plots.size {
-    result.reports[plot].plan == latest_plan(season, result.in_time, plot)
+    has_latest_plan(result.reports[plot], season, result.in_time, plot)
   }
 
   week = season.next_week()
@@ -80,6 +96,7 @@ fn play_week(season: Season, arrivals: [Arrival], noticed: Moment) -> Played {
     invariant if game.weeks.size < week {
       game.plots == season.plots
         and game.deadline == season.deadline
+        and game.keeps_plans_ahead(season)
         and every plot in 0..season.plots.size {
           game.filed[plot] == latest_plan(season, in_time, plot)
         }
@@ -88,7 +105,7 @@ fn play_week(season: Season, arrivals: [Arrival], noticed: Moment) -> Played {
       season.resolves_to(reports)
         and reports.size == season.plots.size
         and every plot in 0..season.plots.size {
-          reports[plot].plan == latest_plan(season, in_time, plot)
+          has_latest_plan(reports[plot], season, in_time, plot)
         }
     }
 

@@ -41,6 +41,11 @@ spec fn is_new(file: io.File) -> Bool {
 claim before Clock.now inside shed.visit { shed.take_turn returned _ }
 claim before Season.catch_up(_, now) inside shed.visit { last Clock.now returned now }
 claim before Season.file(_, _, _, _, now) inside shed.visit { last Clock.now returned now }
+
+claim before Season.plan_ahead(game, _, _, _) inside shed.visit {
+  last Clock.now returned now and not game.is_overdue(now)
+}
+
 claim before Season.start(_, now) inside shed.visit { last Clock.now returned now }
 
 // Whichever command asks, a plot is only taken, and its plan only read or filed, for the user who's
@@ -51,6 +56,8 @@ claim before Season.join(_, gardener) {
 
 claim before Season.own_plan(game, seat, _) { is_callers(game, seat) }
 claim before Season.file(game, seat, _, _, _) { is_callers(game, seat) }
+claim before Season.own_plan_ahead(game, seat, _) { is_callers(game, seat) }
+claim before Season.plan_ahead(game, seat, _, _) { is_callers(game, seat) }
 claim before Season.say(game, seat, _) { is_callers(game, seat) }
 
 spec fn is_callers(game: Season, seat: Seat) -> Bool {
@@ -197,6 +204,18 @@ fn answer_plan(receipt: Receipt, name: Text?, week: WeekNumber) -> Text {
 }
 
 fn leave_plan(folder: Path, name: Text?, weeks: Weeks, text: Str) -> Visit {
+  // Nobody is told that a plan ahead was left unless the season in the folder has it, for each
+  // week.
+  claim if succeeds {
+    last shed.visit returned visit
+      and visit == result
+      and last my_seat returned seat
+      and last notation.read_plan(text, _) returned plan
+      and every week in weeks.first..=weeks.last {
+        (visit.game.own_plan_ahead(seat, week) else plans.Plan {}) == plan
+      }
+  }
+
   shed.visit(folder, (edit game, _) => {
     seat = my_seat(game, name)
 

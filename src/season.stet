@@ -11,7 +11,7 @@ import ./plans { Plan, Problem }
 import ./roster { Gardener, Seat }
 import ./show { Entry, season_weeks }
 import ./show_rules
-import ./weather { Sky }
+import ./weather { Sky, Weather }
 import ./week { Report }
 
 // How long a week stays open in real time.
@@ -29,6 +29,27 @@ pub data Week {
 pub fn Week.skipped_by(self, plot: Size) -> List<Skip>? { try @skipped.get(plot) }
 
 spec fn Week.plans(self) -> [Plan?] { @reports.map(report => report.plan) }
+
+spec fn Week.has_no_plan_ahead(self) -> Bool {
+  every skipped in @skipped { skipped is none }
+}
+
+// Whether `counted` is the plan that was filed, or if none was, what's left of the plan ahead.
+spec fn counts(counted: Plan?, filed: Plan?, planned: Plan?, plot: Plot, weather: Weather) -> Bool {
+  if filed is none and planned is some(plan) {
+    counted is some(left) and ahead.is_left_of(left, plan, plot, weather)
+  } else {
+    counted == filed
+  }
+}
+
+// The same, and the week says truly whether it was a plan ahead.
+spec fn Week.went_by(self, plot: Int, filed: Plan?, planned: Plan?, start: Plot, sky: Sky) -> Bool {
+  0 <= plot < @reports.size
+    and plot < @skipped.size
+    and counts(@reports[plot].plan, filed, planned, start, sky.weather)
+    and (@skipped[plot] is not none) == (filed is none and planned is not none)
+}
 
 spec fn Week.plots(self) -> [Plot] { @reports.map(report => report.plot()) }
 
@@ -75,6 +96,11 @@ pub type Season {
     }
   }
 
+  // A plan ahead is between gardeners who have joined, and isn't kept once its week has closed.
+  claim every key, plan in @left_ahead {
+    key.0 < @plots.size and key.1 > @weeks.size and plan.pays_within(@plots.size)
+  }
+
   // Everyone has a neighbor, and no pumpkin gets ahead without a neighbor's flowers.
   claim @gardeners.size >= 2 or (@deadline is none and @weeks.is_empty())
   claim every week in @weeks { week.reports.size == @gardeners.size }
@@ -119,6 +145,9 @@ pub type Season {
       and (old @plots).is_prefix_of(@plots)
   }
 
+  // Nothing but `plan_ahead` touches a plan ahead before its week closes.
+  claim every pub method except [plan_ahead] { @keeps_plans_ahead(old self) }
+
 Season is Bytes { is_saved = true }
 
 pub fn Season.encode(self) -> List<u8> {
@@ -139,6 +168,14 @@ pub spec fn keeps_history(was: Season, now: Season) -> Bool {
     and every week in 0..was.weeks.size { identical(now.weeks[week], was.weeks[week]) }
 }
 
+spec fn Season.planned(self, plot: Size, week: Int) -> Plan? { @left_ahead.get((plot, week)) }
+
+spec fn Season.keeps_plans_ahead(self, was: Season) -> Bool {
+  every key: (Size, Int) {
+    if key.1 > @weeks.size { @left_ahead.get(key) == was.left_ahead.get(key) }
+  }
+}
+
 // Whether play could have led here from `earlier`.
 pub fn Season.could_follow(self, earlier: Season) -> Bool {
   claim if keeps_history(earlier, self) { result }
@@ -148,19 +185,21 @@ pub fn Season.could_follow(self, earlier: Season) -> Bool {
     and @weeks.starts_with(earlier.weeks)
 }
 
-// Two seasons that differ in nothing but what's in one plot's open plan. Whatever the others are
-// shown has to be the same for both.
+// Two seasons that differ in nothing but what's in one plot's open plan, and in what plans ahead it
+// has, if any. Whatever the others are shown has to be the same for both.
 pub spec fn differ_in_a_plan(one: Season, other: Season, plot: Size) -> Bool {
   plot < one.filed.size
     and plot < other.filed.size
-    and one.filed[plot] is not none
-    and other.filed[plot] is not none
+    and (one.filed[plot] is none) == (other.filed[plot] is none)
     and other.filed == one.filed.with_item_at(plot, other.filed[plot])
     and (one.seed, one.round, one.deadline) == (other.seed, other.round, other.deadline)
     and identical(one.gardeners, other.gardeners)
     and identical(one.plots, other.plots)
     and identical(one.weeks, other.weeks)
     and identical(one.notices, other.notices)
+    and every key: (Size, Int) {
+      key.0 == plot or one.left_ahead.get(key) == other.left_ahead.get(key)
+    }
 }
 
 pub type Refusal =
@@ -233,8 +272,24 @@ pub fn Season.own_plan_ahead(self, seat: Seat, week: Int) -> Plan? {
 
 // Gives each of the weeks this plan ahead, in place of its old one. An empty plan removes theirs.
 pub fn Season.plan_ahead(edit self, seat: Seat, weeks: Weeks, plan: Plan) {
-  require seat.plot < @gardeners.size, @next_week() <= weeks.first
-  proved require plan.pays_within(@gardeners.size)
+  require seat.plot < @gardeners.size
+  proved require @next_week() <= weeks.first and plan.pays_within(@gardeners.size)
+  claim succeeds == (plan.jobs.size <= 8)
+
+  // All of its weeks change or none does, and nothing else. So it isn't filing.
+  claim if fails { identical(self, old self) }
+  claim if succeeds {
+    every key: (Size, Int) {
+      @left_ahead.get(key)
+        == if key.0 == seat.plot and weeks.first <= key.1 <= weeks.last {
+          if plan == Plan {} { none } else { some(plan) }
+        } else {
+          (old @left_ahead).get(key)
+        }
+    }
+  }
+
+  claim identical(self, Season { ..old self, left_ahead: @left_ahead })
 
   if plan.jobs.size > ahead.most_jobs { fail Refusal.too_many_jobs_ahead }
   for week in weeks.first..=weeks.last {
@@ -279,7 +334,11 @@ fn Season.close_week(edit self, at: Moment) {
   claim @plots == (old self).outcome(at).plots()
   claim every plan in @filed { plan is none }
   claim (old self).resolves_to(@weeks[old @weeks.size].reports)
-  claim @weeks[old @weeks.size].plans() == old @filed
+  claim (old self).is_counted_in(@weeks[old @weeks.size])
+  claim @keeps_plans_ahead(old self)
+  claim if (every plan in old @filed { plan is not none }) {
+    @weeks[old @weeks.size].plans() == old @filed and @weeks[old @weeks.size].has_no_plan_ahead()
+  }
 
   resolved = @outcome(at)
   @plots = resolved.reports.map(report => report.plot())
@@ -311,6 +370,21 @@ spec fn Season.resolves_to(self, reports: [Report]) -> Bool {
   week.is_outcome(reports, @plots, @sky(@next_week()))
 }
 
+// Whether this, the open week as it closed, went by the plans that stand.
+spec fn Season.is_counted_in(self, closed: Week) -> Bool {
+  every plot in 0..@plots.size {
+    planned = @planned(plot, @next_week())
+    closed.went_by(plot, @filed[plot], planned, @plots[plot], @sky(@next_week()))
+  }
+}
+
+// Whether a later week went by nothing but the plans ahead that `was` had for it.
+spec fn Season.was_away(self, was: Season, index: Int) -> Bool {
+  1 <= index < @weeks.size and every plot, report in @weeks[index - 1].reports {
+    @weeks[index].went_by(plot, none, was.planned(plot, index + 1), report.plot(), @sky(index + 1))
+  }
+}
+
 pub fn Season.is_overdue(self, now: Moment) -> Bool { @deadline is some(end) and now >= end }
 
 // Closes each week whose deadline has passed. It's closed as of that deadline and not of `now`, so
@@ -324,16 +398,14 @@ pub fn Season.catch_up(edit self, now: Moment) {
   claim if (old self).is_overdue(now) {
     @weeks.size > old @weeks.size
       and (old self).resolves_to(@weeks[old @weeks.size].reports)
-      and @weeks[old @weeks.size].plans() == old @filed
+      and (old self).is_counted_in(@weeks[old @weeks.size])
   }
 
   claim if (old self).is_overdue(now) {
     every plan in @filed { plan is none }
   }
 
-  claim every index in old @weeks.size + 1..@weeks.size {
-    every plan in @weeks[index].plans() { plan is none }
-  }
+  claim every index in old @weeks.size + 1..@weeks.size { @was_away(old self, index) }
 
   // Each of those later weeks begins with the plots that the one before it left.
   claim every index in old @weeks.size + 1..@weeks.size {
@@ -346,9 +418,11 @@ pub fn Season.catch_up(edit self, now: Moment) {
       identical(self, old self)
     } else {
       (old self).resolves_to(@weeks[old @weeks.size].reports)
-        and @weeks[old @weeks.size].plans() == old @filed
+        and (old self).is_counted_in(@weeks[old @weeks.size])
         and every plan in @filed { plan is none }
     }
+
+    invariant @keeps_plans_ahead(old self)
 
     @close_week(end)
   }
@@ -405,6 +479,9 @@ pub fn Season.file(edit self, seat: Seat, week: Int, plan: Plan, now: Moment) {
         and every open in @filed { open is none }
     }
   }
+
+  // No plan ahead counts before the deadline.
+  claim every index in old @weeks.size..@weeks.size { @weeks[index].has_no_plan_ahead() }
 
   // The week closes just if everyone else had filed.
   claim if succeeds {

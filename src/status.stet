@@ -1,6 +1,7 @@
 // How things stand: the weather, the deadline and who has filed.
 import zone { Zone }
 import ./notation
+import ./plans { Plan }
 import ./roster { Seat }
 import ./season { Notice, Season }
 import ./show { season_weeks }
@@ -68,14 +69,20 @@ pub fn own_plan(game: Season, seat: Seat) -> Text {
   }
 }
 
-pub fn own_plans_ahead(game: Season, seat: Seat) -> Text {
+// `by_week` begins with week 1.
+fn list_plans_ahead(by_week: [Plan?], names: [Text]) -> Text {
   var text = ""
-  for week in game.next_week()..=season_weeks {
-    plan = game.own_plan_ahead(seat, week) else continue
-    text.add("Your plan ahead for week {week}: {notation.plan_text(plan, game.names())}\n")
+  for at, planned in by_week {
+    plan = planned else continue
+    text.add("Your plan ahead for week {at + 1}: {notation.plan_text(plan, names)}\n")
   }
 
   if text.is_empty() { "You have no plans ahead.\n" } else { text }
+}
+
+pub fn own_plans_ahead(game: Season, seat: Seat) -> Text {
+  by_week = List.filled_by(season_weeks, at => game.own_plan_ahead(seat, at + 1))
+  list_plans_ahead(by_week, game.names())
 }
 
 pub fn notice_line(game: Season, notice: Notice) -> Text {
@@ -91,13 +98,17 @@ pub fn talk(game: Season, week: Int) -> Text {
   "\nSaid over the fence {occasion}:\n" + notices.map(notice => notice_line(game, notice)).join("")
 }
 
-// Nothing here depends on what's in somebody else's open plan.
+// Nothing here depends on what's in somebody else's open plan, or on their plans ahead.
 pub proof fn keeps_plans_sealed(one: Season, other: Season, plot: Size, now: Moment, here: Zone) {
   require season.differ_in_a_plan(one, other, plot)
   claim lobby(one) == lobby(other) and waiting_for(one) == waiting_for(other)
   claim every week: Int { talk(one, week) == talk(other, week) }
   claim every seat: Seat {
     if seat.plot != plot { own_plan(one, seat) == own_plan(other, seat) }
+  }
+
+  claim every seat: Seat {
+    if seat.plot != plot { own_plans_ahead(one, seat) == own_plans_ahead(other, seat) }
   }
 
   claim if one.deadline is some(end)
