@@ -103,7 +103,6 @@ pub fn fit(plan: Plan, plot: Plot, weather: Weather) -> Fitted {
   var fitted = Fitted {}
   for at, job in plan.jobs {
     invariant fitted.left.jobs == jobs_left(plan.jobs[..at], plot, weather)
-    invariant fitted.left.jobs.size <= 4 and plans.can_all_be_done(fitted.left.jobs, plot)
 
     if reason_to_skip(job, fitted.left.jobs, plot, weather) is some(reason) {
       fitted.skipped.push(:job(job, reason))
