@@ -41,15 +41,15 @@ spec fn is_new(file: io.File) -> Bool {
 claim before Clock.now inside shed.visit { shed.take_turn returned _ }
 claim before Season.catch_up(_, now) inside shed.visit { last Clock.now returned now }
 claim before Season.file(_, _, _, _, now) inside shed.visit { last Clock.now returned now }
+claim before Season.start(_, now) inside shed.visit { last Clock.now returned now }
 
+// A plan ahead can't be changed for a week whose deadline has come, since that week has closed.
 claim before Season.plan_ahead(game, _, _, _) inside shed.visit {
   last Clock.now returned now and not game.is_overdue(now)
 }
 
-claim before Season.start(_, now) inside shed.visit { last Clock.now returned now }
-
-// Whichever command asks, a plot is only taken, and its plan only read or filed, for the user who's
-// running it.
+// Whichever command asks, a plot is only taken, and its plans only read or changed, for the user
+// who's running it.
 claim before Season.join(_, gardener) {
   any Process.user returned user { gardener.user == user }
 }
@@ -82,19 +82,20 @@ data Options {
 }
 
 type Command =
-  | new(Setup)  // begin a season in the folder
-  | join(name: Name)  // take a plot
-  | start  // open the first week, once everyone has joined
+  | new(Setup)                          // begin a season in the folder
+  | join(name: Name)                    // take a plot
+  | start                               // open the first week, once everyone has joined
   | plan(week: WeekNumber, job: Words)  // file your plan for a week, or replace it
-  | ahead(weeks: Weeks?, job: List<Text>)  // leave a plan for weeks away, or list those you've left
-  | say(word: Remarks)  // tell your neighbors something
-  | status  // show the map, the weather and who has filed (the default)
-  | account(week: WeekNumber?)  // show what happened in a week, by default the latest
-  | wait(week: WeekNumber?)  // listen until a week resolves, by default the open one
-  | rules  // explain how to play
+  | ahead(weeks: Weeks?, job: Jobs)     // leave a plan for weeks away, or list yours
+  | say(word: Remarks)                  // tell your neighbors something
+  | status                              // show the map, the weather and who has filed (the default)
+  | account(week: WeekNumber?)          // show what happened in a week, by default the latest
+  | wait(week: WeekNumber?)             // listen until a week resolves, by default the open one
+  | rules                               // explain how to play
 
 type WeekNumber = Int where 1 <= it <= season_weeks
 type Words = List<Text> where it.size > 0
+type Jobs = List<Text>  // There are none if `ahead` is only to list.
 type Remarks = List<Remark> where it.size > 0
 
 data Setup {
