@@ -28,6 +28,14 @@ plots:
 `fence` alone shows the map, the weather and who has filed. `fence wait` prints what's said until the
 week resolves, and then its account.
 
+If you'll be away, leave a plan ahead. It counts in each of its weeks that reaches the deadline
+without your plan, less whatever doesn't suit the plot by then. `fence ahead` alone lists yours.
+
+    fence --as ann ahead 5-7 pick b1, sow lettuce b1, water b, hoe b, pay bob 2 if flowers c2
+
+Seasons that were begun before there were plans ahead carry on, and can use them. Once this copy of
+the game has saved a season, older ones refuse it, so have everyone update together.
+
 To play with others, use a folder that you can all write to, such as one of mode 770 in a group that
 you share. Each of you joins from your own account, and needs no `--as`.
 
@@ -44,38 +52,47 @@ replay the season.
 The exit code is 1 if the game refuses something, 2 for a mistyped command or plan, 3 for a late
 plan, and 4 for trouble with the folder.
 
-Plans are sealed as an envelope is. No command shows or replaces another user's, but anyone who may
-read the folder could peek, as by closing the week in a copy of it, and anyone who may write to it
-could forge one. `ps` can also show a plan while its command runs. The seed is kept on the same
-trust, since it's in the folder too. The game also trusts your clocks: one that's ahead closes weeks
-early.
+Plans, and plans ahead, are sealed as an envelope is. No command shows or replaces another user's,
+but anyone who may read the folder could peek, as by closing the week in a copy of it or by watching
+its file grow, and anyone who may write to it could forge one. `ps` can also show a plan while its
+command runs. The seed is kept on the same trust, since it's in the folder too. The game also trusts
+your clocks: one that's ahead closes weeks early.
 
 ## What's proved
 These hold for every command that runs to its end. That none crashes is only tested.
 
-- **A plan counts whole.** One that's taken is recorded for the week that it names, and leaves the
+- **A filed plan counts whole.** One that's taken is recorded for the week that it names, and leaves the
   others' alone. One that's refused changes nothing. It stays workable whatever the others plan, and
   when its week closes, every job is done and every payment whose terms are met is made. It counts
   in no later week. `plan` only succeeds if the season that it saved or read has that very plan.
   Reading a plan from its words is only tested.
+- **Leaving a plan ahead.** It changes all of its weeks, or none if it has more than 8 jobs, and
+  nothing else in the season, so it isn't filing. It's never taken for a week that has closed or
+  whose deadline has come. `ahead` only succeeds if the season that it saved or read has that plan
+  for each week. Nothing else changes it until its week closes. Reading WEEKS is only tested.
+- **Counting a plan ahead.** It counts just if its own week reaches the deadline without its
+  gardener's plan, however many weeks one visit closes. What's left is just what RULES.txt says, by
+  the plot, the purse and the weather of that week, and is carried out as a filed plan is. Which
+  things the account lists as skipped, and why, is only tested.
 - **Closing a week.** Filing closes it just if everyone else has filed. Otherwise it closes as of
   its deadline, once that has come by the clock as it's read after taking the lock. `status` and
   `account` always do that first. A deadline never moves, the next one is never earlier than it,
   and a plan is late just if its week has closed or its deadline has come.
 - **Order.** However many plans and replacements arrive for a week, in whatever order, it resolves
-  from each gardener's latest workable plan that wasn't late, the plots and the sky, and from nothing
-  else. Order can make a plan late, as when a replacement comes after the last plan, but it can't get
-  one for that week refused in any other way. The proof takes the plans one at a time, so it relies
-  on commands acting in turn.
+  from each gardener's latest workable plan that wasn't late, or else their plan ahead, the plots and
+  the sky, and from nothing else. Order can make a plan late, as when a replacement comes after the
+  last plan, but it can't get one for that week refused in any other way. The proof takes the plans
+  one at a time, so it relies on commands acting in turn. Mixing `ahead` in with them is only tested.
 - **History.** No command saves a season that has lost or altered a resolved week, the seed or a
   gardener of the one that it loaded. A visit to the folder ends with the season that it loaded, or
   with one that it has saved.
 - **Coins.** A purse changes by just its sales and the payments made from it and to it. Payments
   neither make nor lose coins, and nobody is ever in debt.
-- **Sealed plans.** No command asks the season for a plot's plan, or files one, unless the user who's
-  running it joined with that plot. The accounts, the show, the talk, the week's outlook and the
-  others' own plans read the same whatever is in an open plan. That the commands print nothing else
-  about it is only tested.
+- **Sealed plans.** No command asks the season for a plot's plan or plan ahead, or changes one,
+  unless the user who's running it joined with that plot. The accounts, the show, the talk, the
+  week's outlook and the others' own plans read the same whatever is in an open plan, and whether or
+  not a gardener has plans ahead for weeks that haven't closed. That the commands print nothing else
+  about them is only tested.
 - **Rosettes.** Nobody wins one unless a plot beside theirs had flowers in some week of the season.
   That one can be won is only tested.
 - **The show.** Each plot has one entry. Its score is its purse, every ripe crop, its heaviest
@@ -92,15 +109,17 @@ bed holds, so those are only tested too.
 - That a file or a link that a neighbor plants in the folder never gets one of your own files
   changed or opened up. A claim covers only the calls that write and set modes today.
 - That copies with the same rules number play alike. Each number has a fingerprint of 2,424 skies,
-  every kind of bed in every kind of week, 30 whole seasons and three shows. A change that touches
-  none of those would get past it.
+  every kind of bed in every kind of week, 30 whole seasons and three shows, and rules 2 has
+  one of 30 seasons that are planned ahead. A change that touches none of those would get past it.
+- That a season of rules 1 carries on, with one that such a copy saved.
+- What's skipped from a plan ahead, and why, against a separate model.
 - Growth, shade, pollen and weeds, against a separate model over whole seasons.
 - That every line of an account names the true cause, against a model that looks at the beds.
 - The show's table as it's printed, against a model, on plots with any mix of beds.
-- That nothing a command tells another user depends on what's in an open plan. Every command is run
-  on two seasons that differ only in that, by a neighbor and by a stranger. They're simulated users,
-  and the files' modes are checked on a real disk. Neither real separate accounts nor a network mount
-  has been tried.
+- That nothing a command tells another user depends on what's in an open plan, or on a plan ahead
+  that hasn't counted. Every command is run on two seasons that differ only in that, by a neighbor,
+  and for an open plan by a stranger too. They're simulated users, and the files' modes are checked
+  on a real disk. Neither real separate accounts nor a network mount has been tried.
 - That no command prints the seed before the show, in any week, and that up to week 2 every command
   answers alike for two seeds that only differ beyond the forecast.
 - Which names are taken, with every mark in Unicode, and that a name means one gardener in each of
@@ -111,5 +130,6 @@ bed holds, so those are only tested too.
 
 ## What's checked as it runs
 Each read checks the season's checksum and its rules number. It also checks that nobody is in debt,
-that each standing plan is workable, and that no pumpkin is ahead of 3 pounds a week unless a
-neighbor has had flowers.
+that each standing plan is workable, that each plan ahead is for a week that hasn't closed and only
+pays gardeners who have joined, and that no pumpkin is ahead of 3 pounds a week unless a neighbor has
+had flowers.
