@@ -25,6 +25,10 @@ None.
 14. Until then nobody else can see it, change it or tell that I have one. They only learn of it from
     the account of a week in which it counted.
 15. An `ahead` changes all of its weeks or none, even after a crash.
+16. Trying a plan files nothing, changes no plan, and never closes a week early.
+17. If I file what I tried and nobody else does anything that week, my account has those very lines,
+    and any weeds that blew in.
+18. A try tells me nothing of anyone's plan or plan ahead, or of where weeds will blow in.
 
 ## Other rules
 RULES.txt has the rules of play.
@@ -52,6 +56,10 @@ RULES.txt has the rules of play.
 - A plan ahead can only pay a gardener who has already joined.
 - `ahead` lists the open week's plan ahead even once I've filed, though it won't count. The overview
   shows it until I file, whole, since nothing is skipped before the deadline.
+- A try takes it that the others do nothing, even if they've filed or planned ahead. So it has none
+  of their payments, and a payment's terms are judged by what's in the payee's bed now.
+- After week 12, a `try` that's mistyped still exits 2, as a late `plan` does. One that's only
+  unworkable is told that the season is over.
 - Gardeners who tie share a place, and each gets the whole prize for best in show. If no pumpkin
   weighs anything, nobody gets it.
 - Anyone who can open the folder may look at the map and the accounts, without joining. One who
