@@ -210,6 +210,7 @@ pub type Refusal =
   | not_open_yet
   | late
   | too_many_jobs_ahead
+  | over
 
 Refusal is Shown {
   fn text(self) -> Text {
@@ -221,6 +222,7 @@ Refusal is Shown {
       :not_open_yet => "that week hasn't opened yet"
       :late => "that week has closed"
       :too_many_jobs_ahead => "a plan ahead can have up to {ahead.most_jobs} jobs"
+      :over => "the season is over"
     }
   }
 }
@@ -299,6 +301,20 @@ pub fn Season.plan_ahead(edit self, seat: Seat, weeks: Weeks, plan: Plan) {
       @left_ahead[(seat.plot, week)] = plan
     }
   }
+}
+
+// The reports that the open week would have with this plan, or week 1 before the start. The others
+// do nothing and no weeds blow in, since their plans and the wind are secrets until it closes.
+pub fn Season.try_plan(self, seat: Seat, plan: Plan) -> List<Report> {
+  require seat.plot < @gardeners.size
+  proved require plan.pays_within(@gardeners.size)
+
+  if @weeks.size == season_weeks { fail Refusal.over }
+  if plan.problem(@plots[seat.plot]) is some(problem) { fail problem }
+
+  var alone: List<Plan?> = List.filled(@plots.size, none)
+  alone[seat.plot] = plan
+  week.resolve(@plots, alone, Sky { weather: @sky(@next_week()).weather })
 }
 
 pub fn Season.join(edit self, gardener: Gardener) {

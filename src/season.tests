@@ -178,3 +178,38 @@ test "a season can't follow one with another seed, other gardeners or other week
   expect not started(2).could_follow(started()) and not Season(1, 24h).could_follow(started())
   expect not started().could_follow(rested) and not hoed.could_follow(rested)
 }
+
+fn Season.tried(self, user: Int, text: Str) -> Report {
+  seat = roster.seat_of(@gardeners, user, none)
+  @try_plan(seat, notation.read_plan(text, @names()))[user]
+}
+
+test "a plan is tried with nobody else's, and with no wind" {
+  var season = started()
+  plan = "sow tomato c1, pay bob 3 if flowers a1"
+  alone = season.tried(0, plan)
+  expect alone.plot().bed(:c1).plant?.worth == 4 and alone.coins == 10
+
+  expect not season.sky(1).windblown.is_empty()
+  expect alone.beds.all(bed => bed.after.weeds == :clear)
+
+  season.send(0, 1, "sow beans c1")
+  season.send(1, 1, "sow flowers a1, pay ann 1")
+  season.plan_ahead(
+    roster.seat_of(season.gardeners, 2, none),
+    Weeks { first: 1, last: 1 },
+    notation.read_plan("pay ann 2", season.names()),
+  )
+
+  expect season.tried(0, plan) == alone
+}
+
+test "a workable plan can be tried until week 12 has closed" {
+  var season = started()
+  season.catch_up(opening + 11 * 24h)
+  expect season.tried(1, "pay ann 10").coins == 0
+  expect season.tried(1, "pay ann 11") fails Problem.too_dear
+
+  season.catch_up(opening + 12 * 24h)
+  expect season.tried(1, each("rest", "pay ann 11")) fails Refusal.over
+}
