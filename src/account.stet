@@ -4,6 +4,8 @@ import ./deals { Payment }
 import ./garden { Crop, Reach, Spot }
 import ./growth { BedWeek }
 import ./notation
+import ./plans { Plan }
+import ./roster { Seat }
 import ./season { Season }
 import ./show { Entry }
 import ./week { Report }
@@ -116,6 +118,17 @@ fn money_lines(reports: [Report], plot: Size, names: [Text]) -> List<Text> {
   lines
 }
 
+// What a week did to one plot and its purse.
+fn plot_news(reports: [Report], plot: Size, names: [Text]) -> Text {
+  report = reports[plot]
+  var text = ""
+  for line in bed_lines(report, plot, names) + money_lines(reports, plot, names) {
+    text.add("  {line}\n")
+  }
+
+  text + "  ended the week with {coins(report.coins)}\n"
+}
+
 pub fn of_week(game: Season, week: Int) -> Text {
   require 1 <= week <= game.weeks.size
 
@@ -131,14 +144,20 @@ pub fn of_week(game: Season, week: Int) -> Text {
       text.add("\n{names[plot]}: {plan}\n")
     }
 
-    for line in bed_lines(report, plot, names) + money_lines(reports, plot, names) {
-      text.add("  {line}\n")
-    }
-
-    text.add("  ended the week with {coins(report.coins)}\n")
+    text.add(plot_news(reports, plot, names))
   }
 
   text
+}
+
+// One gardener's part of the open week's account, as it would be with this plan.
+pub fn of_try(game: Season, seat: Seat, plan: Plan) -> Text {
+  proved require plan.pays_within(game.gardeners.size)
+
+  names = game.names()
+  "Trying week {game.next_week()}: {notation.plan_text(plan, names)}\n"
+    + plot_news(game.try_plan(seat, plan), seat.plot, names)
+    + "Nothing was filed.\n"
 }
 
 fn prizes(entry: Entry) -> Text {

@@ -86,6 +86,7 @@ type Command =
   | join(name: Name)                    // take a plot
   | start                               // open the first week, once everyone has joined
   | plan(week: WeekNumber, job: Words)  // file your plan for a week, or replace it
+  | try(job: Words)                     // see what a plan would do this week, without filing it
   | ahead(weeks: Weeks?, job: Jobs)     // leave a plan for weeks away, or list yours
   | say(word: Remarks)                  // tell your neighbors something
   | status                              // show the map, the weather and who has filed (the default)
@@ -204,6 +205,12 @@ fn answer_plan(receipt: Receipt, name: Text?, week: WeekNumber) -> Text {
   status.own_plan(game, my_seat(game, name)) + status.waiting_for(game)
 }
 
+fn try_plan(folder: Path, name: Text?, text: Str) -> Text {
+  game = shed.look(folder).game
+  seat = my_seat(game, name)
+  account.of_try(game, seat, notation.read_plan(text, game.names()))
+}
+
 fn leave_plan(folder: Path, name: Text?, weeks: Weeks, text: Str) -> Visit {
   // Nobody is told that a plan ahead was left unless the season in the folder has it, for each
   // week.
@@ -308,6 +315,7 @@ fn run(options: Options, folder: Path) -> Text {
     :join(new_name) => join(folder, new_name)
     :start => start(folder, name)
     :plan(week, jobs) => answer_plan(file_plan(folder, name, week, jobs.join(" ")), name, week)
+    :try(jobs) => try_plan(folder, name, jobs.join(" "))
     :ahead(some(weeks), jobs) => plans_ahead(leave_plan(folder, name, weeks, jobs.join(" ")), name)
     :ahead(none, _) => plans_ahead(shed.look(folder), name)
     :say(words) => say(folder, name, words)
