@@ -2,6 +2,7 @@ import random
 import ./garden { Bed, Plant, Plot, Weeds }
 import ./plans { Plan }
 import ./samples { RingSize }
+import ./ahead
 
 test "a fence bed is told of the neighbor on its own side" {
   names: [Text] = ["ann", "bob", "cat"]
@@ -170,6 +171,84 @@ test "the model is tried on every kind of line" {
     "to seed", "sold", "paid", "kept", "got", "filed no plan",
   ]
   expect rest.filter(words => not accounts.contains(words)).is_empty()
+}
+
+// A gardener's lines in the account if they file this plan, and the others rest or stay away.
+fn lines_once_filed(game: Season, seat: Seat, plan: Plan, do_others_rest: Bool) -> List<Text> {
+  week = game.next_week()
+  end = game.deadline else panic("a week is open")
+  var later = copy game
+  later.file(seat, week, plan, end - 1s)
+  for other in seats(game) {
+    if do_others_rest and other.plot != seat.plot { later.file(other, week, Plan {}, end - 1s) }
+  }
+
+  later.catch_up(end)
+  part = of_week(later, week).split_text("\n\n").list()[1 + seat.plot]
+  part.lines()[1..].map(line => Text(line))
+}
+
+fn seats(game: Season) -> List<Seat> {
+  game.gardeners.map(gardener => {
+    roster.seat_of(game.gardeners, gardener.user, none) catch _ { panic("each has one plot") }
+  })
+}
+
+// Plays a season again, with each plan tried before it's filed. Returns what the tries printed.
+fn checked_tries(seed: Int, size: RingSize) -> Text {
+  played = samples.played_season(seed, size)
+  var chance = random.new(seed), game = Season(seed, 24h), told = ""
+  for gardener in played.gardeners { game.join(gardener) }
+  game.start(Moment.from_seconds(1_800_000_000))
+
+  for past in played.weeks {
+    week = game.next_week()
+    end = game.deadline else panic("a week is open")
+    filed = past.reports.map(report => report.plan else Plan {})
+    tries = seats(game).map(seat => of_try(game, seat, filed[seat.plot]))
+    told.add(tries.join(""))
+
+    for seat in seats(game) {
+      lines = lines_once_filed(game, seat, filed[seat.plot], chance.below(2) == 0)
+      expect tries[seat.plot].lines().map(line => Text(line))
+        == ["Trying week {week}: {notation.plan_text(filed[seat.plot], game.names())}"]
+          + lines.filter(line => not line.starts_with("  weeds blew into "))
+          + ["Nothing was filed."]
+    }
+
+    // No try changes as the plans and the plans ahead come in.
+    for seat in seats(game) {
+      game.plan_ahead(
+        seat,
+        ahead.Weeks { first: week, last: week },
+        samples.any_plan(edit chance, size),
+      )
+    }
+
+    for seat in seats(game) {
+      expect seats(game).map(other => of_try(game, other, filed[other.plot])) == tries
+      game.file(seat, week, filed[seat.plot], end - 1s)
+    }
+  }
+
+  told
+}
+
+test "a try has the lines that the account would, whatever anyone has planned" (
+  seed: Int,
+  size: RingSize,
+) {
+  _ = checked_tries(seed, size)
+}
+
+test "tries are checked on every kind of line" {
+  told = List.filled_by(30, seed => checked_tries(seed, 3)).join("")
+  kinds = [
+    "shade of ann's", "from ann's flowers", "from ann's beds", "from own beds", "ready to pick",
+    "choked by", "too dry", "finished", "came into", "will choke", "to seed", "sold", "paid",
+    "kept", "got",
+  ]
+  expect kinds.filter(words => not told.contains(words)).is_empty()
 }
 
 fn prizes_for(pounds: Size, is_best_in_show: Bool) -> Text {

@@ -286,6 +286,26 @@ test "an `ahead` that's paused while the deadline passes counts, or is late and 
   })
 }
 
+const cats_try = "--as cat try sow pumpkin a1"
+
+test "a try and another command act in turn" with scenarios {
+  with_one_to_file(() => {
+    other = each(cats_try, last_plan, replacement, cats_weeks_away)
+    check_concurrent(cats_try, other, reads: ["--as cat ahead", "account"], busy: gave_way)
+  })
+}
+
+test "whatever fails, a try closes just the week that's overdue, and files nothing" with scenarios {
+  with_one_to_file(() => {
+    move_clock(25h)
+    _ = simulate(except: [:clock_jump], () => tasks.map_index(2, _ => run_command(cats_try)))
+    power_loss()
+    account = run_command("account").stdout
+    expect account.starts_with("Week 1 ") and account.contains("cat: filed no plan\n")
+    expect run_command("").stdout.contains("Waiting for ann, bob, cat.")
+  })
+}
+
 // An inotify instance is what `open` takes, and a watch is what `add` takes.
 type WatchStep = open | add | read
 
