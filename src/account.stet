@@ -201,3 +201,12 @@ pub proof fn keeps_plans_sealed(one: Season, other: Season, plot: Size) {
   claim every week in 1..=one.weeks.size { of_week(one, week) == of_week(other, week) }
   claim of_show(one) == of_show(other)
 }
+
+// A try doesn't depend on anyone's plan or plan ahead, or on where weeds will blow in.
+pub proof fn tries_keep_secrets(one: Season, other: Season, seat: Seat, plan: Plan) {
+  require seat.plot < one.gardeners.size, plan.pays_within(one.gardeners.size)
+  require season.look_alike(one, other)
+  claim if of_try(one, seat, plan) returns page and of_try(other, seat, plan) returns other_page {
+    page == other_page
+  }
+}

@@ -206,6 +206,9 @@ fn answer_plan(receipt: Receipt, name: Text?, week: WeekNumber) -> Text {
 }
 
 fn try_plan(folder: Path, name: Text?, text: Str) -> Text {
+  // All that a try ever saves is the closing of weeks that are overdue.
+  claim never uses files except [shed.look]
+
   game = shed.look(folder).game
   seat = my_seat(game, name)
   account.of_try(game, seat, notation.read_plan(text, game.names()))

@@ -210,6 +210,14 @@ pub fn look(path: Path) -> Visit {
     last Clock.now returned now and not result.game.is_overdue(now)
   }
 
+  // That's all that a look ever saves.
+  claim before save(_, was, game) {
+    last Clock.now returned now
+      and was is some(overdue)
+      and overdue.is_overdue(now)
+      and game == overdue.caught_up(now)
+  }
+
   visit(path, (edit _, _) => {})
 }
 

@@ -2,7 +2,7 @@
 // plot goes first.
 import ./deals { Payment }
 import ./garden { Plot, Spot }
-import ./growth { BedWeek }
+import ./growth { BedWeek, Conditions }
 import ./plans { Picking, Plan }
 import ./weather { Sky }
 
@@ -96,6 +96,13 @@ pub spec fn is_due(payment: Payment, reports: [Report]) -> Bool {
   payment.to < reports.size and terms.is_met_by(reports[payment.to].beds[Int(terms.spot)].before)
 }
 
+// The plots as the jobs leave them.
+spec fn dug_by(plots: [Plot], filed: [Plan?]) -> [Plot] {
+  require can_all_be_carried_out(plots, filed)
+
+  List.filled_by(plots.size, plot => (filed[plot] else Plan {}).dig(plots[plot]).plot)
+}
+
 // `filed` is in the order of the plots, and says nothing of who filed when.
 pub fn resolve(plots: [Plot], filed: [Plan?], sky: Sky) -> List<Report> {
   require filed.size == plots.size
@@ -127,6 +134,11 @@ pub fn resolve(plots: [Plot], filed: [Plan?], sky: Sky) -> List<Report> {
         + result.sum(report => deals.paid_to(plot, report.paid))
   }
 
+  // A plot grows by what the jobs left in it and beside it, its own watering and the sky.
+  claim every plot in 0..plots.size {
+    result[plot].beds == grow_plot(dug_by(plots, filed), plot, filed[plot] else Plan {}, sky)
+  }
+
   // A pumpkin only grows fast with a neighbor's flowers.
   claim every plot in 0..plots.size {
     grows_slowly(result[plot].beds) or has_flowers_next_door(result, plot)
@@ -151,6 +163,10 @@ pub fn resolve(plots: [Plot], filed: [Plan?], sky: Sky) -> List<Report> {
       grows_slowly(reports[done].beds) or is_beside_flowers(dug, done)
     }
 
+    invariant every done in 0..plot {
+      reports[done].beds == grow_plot(dug, done, standing[done], sky)
+    }
+
     invariant reports.map(report => report.paid) == due[..plot]
     invariant reports.sum(report => report.coins)
       == purses[..plot].sum() + reports.sum(report => report.sales())
@@ -164,6 +180,7 @@ pub fn resolve(plots: [Plot], filed: [Plan?], sky: Sky) -> List<Report> {
     })
   }
 
+  prove dug == dug_by(plots, filed)
   prove every plot in 0..plots.size {
     if is_beside_flowers(dug, plot) { has_flowers_next_door(reports, plot) }
   }
@@ -186,4 +203,67 @@ pub spec fn is_outcome(reports: [Report], plots: [Plot], sky: Sky) -> Bool {
   can_all_be_carried_out(plots, filed)
     and resolve(plots, filed, sky) returns _
     and resolve(plots, filed, sky) == reports
+}
+
+// Whether a bed fared as it did in a try, apart from any weeds that blew into it.
+spec fn fared_as_tried(bed: BedWeek, tried: BedWeek) -> Bool {
+  blew_in = bed.before.weeds == :clear
+    and bed.conditions.is_windblown
+    and not bed.conditions.weed_seed.is_felt()
+  bed.before == tried.before
+    and tried.conditions == Conditions { ..bed.conditions, is_windblown: false }
+    and bed.progress == tried.progress
+    and bed.after.plant == tried.after.plant
+    and tried.after.weeds == if blew_in { :clear } else { bed.after.weeds }
+}
+
+pub spec fn foretells(tried: [Report], reports: [Report]) -> Bool {
+  tried.size == reports.size and every plot, report in reports {
+    report.pickings == tried[plot].pickings
+      and report.paid == tried[plot].paid
+      and report.coins == tried[plot].coins
+      and every at, bed in report.beds { fared_as_tried(bed, tried[plot].beds[at]) }
+  }
+}
+
+proof fn wind_only_adds_weeds(dug: [Plot], plot: Size, plan: Plan, sky: Sky) {
+  require plot < dug.size
+  claim if grow_plot(dug, plot, plan, sky) returns beds
+      and grow_plot(dug, plot, plan, Sky { weather: sky.weather }) returns tried {
+    every at, bed in beds { fared_as_tried(bed, tried[at]) }
+  }
+}
+
+// Resting is the same as having no plan, and the wind changes nothing but where weeds sprout.
+pub proof fn is_foretold(tried: [Report], reports: [Report], plots: [Plot], sky: Sky) {
+  require is_outcome(tried, plots, Sky { weather: sky.weather }), is_outcome(reports, plots, sky)
+  require tried.size == reports.size
+  require every plot, report in reports {
+    (report.plan else Plan {}) == (tried[plot].plan else Plan {})
+  }
+
+  claim foretells(tried, reports)
+
+  calm = Sky { weather: sky.weather }
+  filed = reports.map(report => report.plan)
+  alone = tried.map(report => report.plan)
+  prove can_all_be_carried_out(plots, filed) and resolve(plots, filed, sky) == reports by {
+    unfold is_outcome(reports, plots, sky)
+  }
+
+  prove can_all_be_carried_out(plots, alone) and resolve(plots, alone, calm) == tried by {
+    unfold is_outcome(tried, plots, calm)
+  }
+
+  prove dug_by(plots, filed) == dug_by(plots, alone)
+  prove every plot in 0..plots.size {
+    every at in 0..9 { fared_as_tried(reports[plot].beds[at], tried[plot].beds[at]) }
+  } by {
+    wind_only_adds_weeds(dug_by(plots, filed), plot, filed[plot] else Plan {}, sky)
+  }
+
+  prove every payment: Payment { is_due(payment, reports) == is_due(payment, tried) }
+  prove every plot in 0..plots.size { reports[plot].paid == tried[plot].paid }
+  prove every plot in 0..plots.size { reports[plot].pickings == tried[plot].pickings }
+  prove every plot in 0..plots.size { reports[plot].coins == tried[plot].coins }
 }
