@@ -247,14 +247,8 @@ pub proof fn is_foretold(tried: [Report], reports: [Report], plots: [Plot], sky:
   calm = Sky { weather: sky.weather }
   filed = reports.map(report => report.plan)
   alone = tried.map(report => report.plan)
-  prove can_all_be_carried_out(plots, filed) and resolve(plots, filed, sky) == reports by {
-    unfold is_outcome(reports, plots, sky)
-  }
-
-  prove can_all_be_carried_out(plots, alone) and resolve(plots, alone, calm) == tried by {
-    unfold is_outcome(tried, plots, calm)
-  }
-
+  prove can_all_be_carried_out(plots, filed) and resolve(plots, filed, sky) == reports
+  prove can_all_be_carried_out(plots, alone) and resolve(plots, alone, calm) == tried
   prove dug_by(plots, filed) == dug_by(plots, alone)
   prove every plot in 0..plots.size {
     every at in 0..9 { fared_as_tried(reports[plot].beds[at], tried[plot].beds[at]) }
