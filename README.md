@@ -28,6 +28,12 @@ plots:
 `fence` alone shows the map, the weather and who has filed. `fence wait` prints what's said until the
 week resolves, and then its account.
 
+To spot a slip in time, try a plan first. `fence try` prints your part of the open week's account, as
+it would be with that plan if nobody else did anything, less any weeds that will blow in. It files
+nothing.
+
+    fence --as ann try sow tomato b2, hoe c, pay bob 3
+
 If you'll be away, leave a plan ahead. It counts in each of its weeks that reaches the deadline
 without your plan, less whatever doesn't suit the plot by then. `fence ahead` alone lists yours.
 
@@ -66,6 +72,12 @@ These hold for every command that runs to its end. That none crashes is only tes
   when its week closes, every job is done and every payment whose terms are met is made. It counts
   in no later week. `plan` only succeeds if the season that it saved or read has that very plan.
   Reading a plan from its words is only tested.
+- **Trying a plan.** All that `try` ever saves is the closing of overdue weeks. Until week 12 has
+  closed, it takes just the plans that are workable, and finds the same fault as filing would in the
+  rest. Its lines depend on nobody's plan or plan ahead, and not on where weeds will blow in. If
+  the week closes with that plan, and the others rest or have none, then the beds, sales, payments
+  and purse come out as they did in the try, apart from weeds that blew in. That the try and the
+  account put those in the same words is only tested.
 - **Leaving a plan ahead.** It changes all of its weeks, or none if it has more than 8 jobs, and
   nothing else in the season, so it isn't filing. It's never taken for a week that has closed or
   whose deadline has come. `ahead` only succeeds if the season that it saved or read has that plan
@@ -115,6 +127,7 @@ bed holds, so those are only tested too.
 - What's skipped from a plan ahead, and why, against a separate model.
 - Growth, shade, pollen and weeds, against a separate model over whole seasons.
 - That every line of an account names the true cause, against a model that looks at the beds.
+- That a try has the lines of the account that filing it would give, in every week of whole seasons.
 - The show's table as it's printed, against a model, on plots with any mix of beds.
 - That nothing a command tells another user depends on what's in an open plan, or on a plan ahead
   that hasn't counted. Every command is run on two seasons that differ only in that, by a neighbor,

@@ -20,6 +20,13 @@ A new plan replaces your old one whole. The week closes when everyone has filed,
 or at its deadline. Then all the jobs are done, the payments are made, the crops
 grow and the weeds spread, in that order. Everyone's plans are then shown.
 
+Once you've joined, you can try a plan first, which files nothing:
+
+    fence try sow tomato c1, pay bob 3
+
+It prints your part of the open week's account, as it would be with that plan if
+nobody else did anything. It doesn't tell you where weeds will blow in.
+
 WEEKS AWAY
 `fence plan` only takes the open week. But once you've joined, you can leave a
 plan ahead of up to 8 jobs, for one week or for a range:

@@ -1039,3 +1039,16 @@ test "a try first closes each week that's overdue, until the season is over" wit
     expect run_command("--as ann try hoe d").exit_code == 2
   })
 }
+
+test "the rules' sample try works" with scenarios {
+  with_lobby(() => {
+    sample = fence("rules").lines().first_where(line => line.starts_with("    fence try ")) else ""
+    expect fence("--as ann {sample.trim_prefix("    fence ")}").lines() == [
+      "Trying week 1: sow tomato c1, pay bob 3",
+      "  c1 tomato: +4, now 4",
+      "  paid bob 3 coins",
+      "  ended the week with 7 coins",
+      "Nothing was filed.",
+    ]
+  })
+}
