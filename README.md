@@ -65,54 +65,59 @@ command runs. The seed is kept on the same trust, since it's in the folder too. 
 your clocks: one that's ahead closes weeks early.
 
 ## What's proved
-These hold for every command that runs to its end. That none crashes is only tested.
+A plan is *workable* if it has at most 4 jobs, each job suits its bed once the earlier ones are done,
+and its payments fit in your purse.
 
-- **A filed plan counts whole.** One that's taken is recorded for the week that it names, and leaves the
-  others' alone. One that's refused changes nothing. It stays workable whatever the others plan, and
-  when its week closes, every job is done and every payment whose terms are met is made. It counts
-  in no later week. `plan` only succeeds if the season that it saved or read has that very plan.
-  Reading a plan from its words is only tested.
-- **Trying a plan.** All that `try` ever saves is the closing of overdue weeks. Until week 12 has
-  closed, it takes just the plans that are workable, and finds the same fault as filing would in the
-  rest. Its lines depend on nobody's plan or plan ahead, and not on where weeds will blow in. If
-  the week closes with that plan, and the others rest or have none, then the beds, sales, payments
-  and purse come out as they did in the try, apart from weeds that blew in. That the try and the
-  account put those in the same words is only tested.
-- **Leaving a plan ahead.** It changes all of its weeks, or none if it has more than 8 jobs, and
-  nothing else in the season, so it isn't filing. It's never taken for a week that has closed or
-  whose deadline has come. `ahead` only succeeds if the season that it saved or read has that plan
-  for each week. Nothing else changes it until its week closes. Reading WEEKS is only tested.
-- **Counting a plan ahead.** It counts just if its own week reaches the deadline without its
-  gardener's plan, however many weeks one visit closes. What's left is just what RULES.txt says, by
-  the plot, the purse and the weather of that week, and is carried out as a filed plan is. Which
-  things the account lists as skipped, and why, is only tested.
-- **Closing a week.** Filing closes it just if everyone else has filed. Otherwise it closes as of
-  its deadline, once that has come by the clock as it's read after taking the lock. `status` and
-  `account` always do that first. A deadline never moves, the next one is never earlier than it,
-  and a plan is late just if its week has closed or its deadline has come.
-- **Order.** However many plans and replacements arrive for a week, in whatever order, it resolves
-  from each gardener's latest workable plan that wasn't late, or else their plan ahead, the plots and
-  the sky, and from nothing else. Order can make a plan late, as when a replacement comes after the
-  last plan, but it can't get one for that week refused in any other way. The proof takes the plans
-  one at a time, so it relies on commands acting in turn. Mixing `ahead` in with them is only tested.
-- **History.** No command saves a season that has lost or altered a resolved week, the seed or a
-  gardener of the one that it loaded. A visit to the folder ends with the season that it loaded, or
-  with one that it has saved.
-- **Coins.** A purse changes by just its sales and the payments made from it and to it. Payments
+- **A filed plan counts whole.** A workable plan for the open week is taken if it's on time. It's
+  recorded for the week that it names, and leaves the others' alone. One that's refused changes no
+  plan. When its week closes, every job is done and every payment whose terms are met is made,
+  whatever the others planned. It counts in no later week. `plan` only succeeds if the saved season
+  has that very plan.
+- **Trying a plan.** `try` saves nothing, except that it closes overdue weeks. Until week 12 has
+  closed, it takes every workable plan, and refuses the rest for the same reason as filing would. Its
+  lines don't depend on anyone's plan or plan ahead, or on where weeds will blow in. If the week
+  closes with that plan, and nobody else joins or does anything, then the beds, sales, payments and
+  purse come out as they did in the try, apart from weeds that blew in.
+- **Leaving a plan ahead.** It changes all of its weeks, or none if it has more than 8 jobs. It
+  changes nothing else, so it isn't filing. It's never taken for a week that has closed or whose
+  deadline has come. `ahead` only succeeds if the saved season has that plan for each week. It then
+  stays until you change it or its week closes.
+- **Counting a plan ahead.** It counts when its own week reaches the deadline without your plan, and
+  only then, even if one command closes several weeks. What's skipped is just what RULES.txt says,
+  going by that week's plot, purse and weather. The rest is carried out as a filed plan is.
+- **Closing a week.** Filing closes it if everyone else has filed, and only then. Otherwise it closes
+  as of its deadline, and `status` and `account` first close any week that's overdue. A week's
+  deadline never moves, and the next week's is never earlier. A plan is only late if its week has
+  closed or its deadline has come, and then it always is. The time that counts is when your command
+  gets its turn at the folder, and not when you typed it.
+- **Order.** However many plans and replacements arrive, in whatever order, the week goes by each
+  gardener's latest workable plan that wasn't late, or else their plan ahead. Nothing else affects it
+  but the plots, the weather and where weeds blow in. Order can make a plan late, as when a
+  replacement comes after the last gardener has filed, but it can't get a plan for that week refused
+  in any other way. Mixing `ahead` commands in with the plans is only tested.
+- **History.** No command loses or alters a resolved week, the seed or a gardener, and a command only
+  goes by a season that it has read from the folder or saved there. But if somebody puts back an older
+  copy of the file `season`, the game carries on from that.
+- **Coins.** A purse changes only by its sales and the payments made from it and to it. Payments
   neither make nor lose coins, and nobody is ever in debt.
-- **Sealed plans.** No command asks the season for a plot's plan or plan ahead, or changes one,
-  unless the user who's running it joined with that plot. The accounts, the show, the talk, the
-  week's outlook and the others' own plans read the same whatever is in an open plan, and whether or
-  not a gardener has plans ahead for weeks that haven't closed. That the commands print nothing else
-  about them is only tested.
+- **Sealed plans.** A command only looks up or changes a plan or plan ahead for the user who joined
+  with that plot. The accounts, the show, the talk, the forecast, the list of who has yet to file and
+  the others' own plans read the same whatever is in your open plan, and whether or not you have plans
+  ahead for weeks that haven't closed. That nothing else that's printed gives them away is only
+  tested, and one can still peek in the folder, as described above.
 - **Rosettes.** Nobody wins one unless a plot beside theirs had flowers in some week of the season.
   That one can be won is only tested.
 - **The show.** Each plot has one entry. Its score is its purse, every ripe crop, its heaviest
-  pumpkin and the prizes that RULES.txt gives it, and it's placed behind just those that scored more.
-  The claims have their own copy of the rules' numbers. Printing the table is only tested.
+  pumpkin and the prizes that RULES.txt gives it. It's placed behind just those that scored more.
 
-The other proofs share some small definitions with the code, such as when a crop is ripe and what a
-bed holds, so those are only tested too.
+The proofs leave these parts of those rules to the tests:
+- Reading what you type: a plan's words, its weeks, and which of your own plots `--as` names.
+- Printing the results truly: an account's lines, with what it lists as skipped and why, a try's
+  lines and the show's table.
+- How crops grow and weeds spread, and so what a crop sells for. Outside the show, the proofs also
+  take the code's word for when a crop is ripe and what a bed holds.
+- Commands that overlap or are cut off. The proofs take commands one at a time, each running to its
+  end. That none crashes is only tested too.
 
 ## What's only tested
 - That the lock and the save make each change happen once or not at all. That's tried with simulated
