@@ -52,3 +52,61 @@ a sealed plan, and ann followed by an invisible U+3164 can join beside ann.
 - A plan of 136,000 payments, which took 4.4 s to try and 0.3 s to leave for twelve weeks.
 
 I couldn't try separate user accounts or a network mount.
+
+## 2027-01-09, a second look, of db68e3b
+The code is as it was for the review above, so its findings stand. I looked where it didn't.
+
+### Bug: somebody who may only read the folder can be refused the map and the accounts
+As a user to whom file modes apply:
+
+    fence -f lane new; fence -f lane join ann; fence -f lane join bob; fence -f lane start
+    fence -f lane --as ann plan 1 rest; fence -f lane --as bob plan 1 rest
+    cp -r lane kept; chmod -R a-w kept; fence -f kept account 1
+    rm lane/.lock; chmod a-w lane; fence -f lane
+
+**The right answers** are week 1's account, and then the map. NOTES.md says that "anyone who can open
+the folder may look at the map and the accounts". Its only exception is an overdue week, and none is.
+It also calls `.lock` safe to delete when a command has given up on it.
+
+**What it did:** both exited with 4. The first said `"kept/.lock": access is denied`, and the second
+`"lane/.season.draft.34d20819ced27527": access is denied`. So a finished season that's kept read-only
+can't be read at all, and once `.lock` is deleted, onlookers are shut out until a player runs a
+command. It's minor, since nothing is lost.
+
+### Bug: `new` blames another player when the current folder has been removed
+    mkdir lane; cd lane; fence new; rm -r ../lane; fence new
+
+That's how it goes for a player whose shell is in the folder when somebody clears it away, and `fence`
+alone then advises `new`. **The right answer** is exit 4, saying that the folder is missing. **What it
+did:** it exited with 4, but said `another player's program is holding the folder: try again`. Nobody
+is, and trying again can't help. Only the message is wrong.
+
+### For the owner to decide
+- **An onlooker's `wait` can fail just as the week ends.** If they can't write to the folder, it exits
+  with 4 at the deadline, saying that access to a draft is denied. With a player's `wait` running too,
+  it's a race, which the onlooker lost two times out of six. NOTES.md allows that refusal.
+- **Copying the folder can shut the other players out.** `cp -r` left `.lock` with mode 644, so only
+  whoever made the copy could write to it. A player who can't write to `.lock` is refused even in a
+  folder that they can write to. Deleting it cures that, but the message doesn't say so.
+
+### What I tried, with no fault found
+- The map, against a separate model that's fed only by the accounts' words: plants, worth, pollen,
+  shade and weeds in 27,648 beds, from 60 random seasons of two to seven gardeners. Also wide and long
+  names, and four terminal settings.
+- Those seasons again, begun with real builds of 09483fe, 1d47972, 2e39b67 and a64c275 and taken over
+  by this one at a random point. Every account and show matched. An old copy's `wait` exits with 4 once
+  this one saves.
+- 612 kills and disk errors in `new`, `join`, `start`, `say`, making the lock and closing twelve
+  overdue weeks, with plans ahead or from rules 1. Each counted whole or not at all, and running it
+  again worked.
+- File systems without `renameat2`, `openat2` or `statx`, which work, and without locks, modes or
+  syncs, which are refused at `new`. Those errors were injected.
+- 60 waiters, who each heard all of 40 remarks. A waiter that's suspended while 20,000 files are made,
+  and one whose folder's parent is moved.
+- Remarks that look like options, a file name that isn't UTF-8, parents that can't be listed, the
+  largest and smallest seeds, and `say`, `plan`, `ahead` and `wait` after the show. With output
+  that's closed or full, a plan is still filed, and the command exits with 101.
+- 200 gardeners with plans ahead and 15 MB of talk, whose twelve weeks closed in 0.2 s.
+
+I tried the file modes as one user, so separate accounts and a network mount are still untried. So is
+a real clock that's set back.
