@@ -593,6 +593,32 @@ test "the show's last line does replay the season" with scenarios {
   })
 }
 
+// The first number of 18 digits.
+const long_seed = 100_000_000_000_000_000
+
+test "drawn seeds are too many to try, and each replays its season" with scenarios {
+  scenarios.run(main, autostart: false, () => {
+    var seeds = Set<Int>()
+    for lane in 0..20 {
+      (accounts, seed) = idle_season("drawn{lane}", "new")
+      expect idle_season("again{lane}", "new --seed {seed}") == (accounts, seed)
+      seeds.add(seed)
+    }
+
+    expect seeds.size == 20 and seeds.any(seed => seed >= long_seed)
+  })
+}
+
+// Returns all the accounts of a season in which nobody files, and the seed that its show prints.
+fn idle_season(folder: Str, begin: Str) -> (Text, Int) {
+  for command in [begin, "join ann", "join bob", "start"] { _ = fence("-f {folder} {command}") }
+  move_clock(12 * 24h)
+  accounts = List.filled_by(12, at => fence("-f {folder} account {at + 1}")).join("")
+  show = fence("-f {folder}")
+  seed = show.cut_text("--seed ").1?.trim_suffix("`.\n").to_int() else panic("it prints a seed")
+  (accounts, seed)
+}
+
 test "a name may have combining marks" with scenarios {
   scenarios.run(main, autostart: false, () => {
     _ = fence("new")
