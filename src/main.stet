@@ -71,6 +71,13 @@ claim never uses bytes.encode except [shed.save]
 claim never uses Season.catch_up except [shed.visit]
 claim never uses Season.file except [file_plan]
 
+// A seed that wasn't chosen is one of too many to try against the weeks so far, all equally likely.
+claim before Season.new(seed, _) {
+  (any cli.read<Options> returned options {
+    options.command is some(:new(setup)) and setup.seed == seed
+  }) or (last Random.below(choices) returned seed and choices >= 1_000_000_000_000_000_000)
+}
+
 // No rosette is awarded but by the season, which proves that it took a neighbor's flowers.
 claim never uses show.judge except [Season.entries]
 
