@@ -37,6 +37,7 @@ RULES.txt has the rules of play.
 - A name is one word of letters, digits, - and _. A combining mark may follow a letter or another
   such mark, unless it shows nothing (a variation selector, U+034F, U+17B4 or U+17B5). A name is
   shown as it was joined.
+- A seed that isn't chosen is drawn from 0 to 2^63 - 2.
 - A remark is one line, with no control characters.
 - A week stays open for 24 hours, or for `--round`, which is from a second to a year.
 - The season doesn't wait if nobody looks. A week opens at the moment that the one before it closed,

@@ -51,9 +51,9 @@ call it damaged, so have everyone update first. Names that only look alike, such
 a and with a Cyrillic а, are different gardeners. So are those that differ by Turkish ı, such as Işık
 and IŞIK.
 
-Whoever chooses a seed can know its weather and weeds, so leave `--seed` out of a real contest. No
-command prints the seed until week 12 has resolved. Then it follows the show's table, so that you can
-replay the season.
+Whoever chooses a seed can know its weather and weeds, so leave `--seed` out of a real contest. The
+game then draws one from over 10^18, which are too many to try. No command prints the seed until week
+12 has resolved. Then it follows the show's table, so that you can replay the season.
 
 The exit code is 1 if the game refuses something, 2 for a mistyped command or plan, 3 for a late
 plan, and 4 for trouble with the folder.
@@ -105,6 +105,7 @@ and its payments fit in your purse.
   the others' own plans read the same whatever is in your open plan, and whether or not you have plans
   ahead for weeks that haven't closed. That nothing else that's printed gives them away is only
   tested, and one can still peek in the folder, as described above.
+- **The seed.** Unless you gave it to `new`, it's the system's random draw from at least 10^18.
 - **Rosettes.** Nobody wins one unless a plot beside theirs had flowers in some week of the season.
   That one can be won is only tested.
 - **The show.** Each plot has one entry. Its score is its purse, every ripe crop, its heaviest

@@ -120,7 +120,7 @@ Setup is cli.Cli { round as "--round TIME" }
 const rules: Str = embed "../RULES.txt"
 
 fn begin_season(folder: Path, setup: Setup) -> Text {
-  seed = setup.seed else Random.below(1_000_000)
+  seed = setup.seed else Random.below(Int.max_value())
   is_shared = shed.create(folder, Season(seed, setup.round))
   welcome = "The allotments are open. Take a plot with `fence join NAME`.\n"
   if is_shared { return welcome }

@@ -42,3 +42,9 @@ test "every kind of weather comes, and weeds blow in most of all in wet weeks" {
 
   expect weeds_in_ten_weeks.find_max_by(weeds => weeds) == Int(Weather.wet)
 }
+
+test "every bit of a seed counts, or there would be fewer to try" (seed: Int) {
+  other = seed ^ (1 << each(0..63))
+  expect List.filled_by(12, at => sky_of(seed, at + 1))
+    != List.filled_by(12, at => sky_of(other, at + 1))
+}
