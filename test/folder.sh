@@ -46,3 +46,16 @@ mv diary lane/.lock
 # The lock comes back if someone tidies it away.
 rm lane/.lock
 "$PROGRAM" -f lane | grep -q cat
+
+# Nobody else is blamed for a folder that has been removed.
+mkdir gone
+(
+  cd gone
+  "$PROGRAM" new > ../out
+  rm -r ../gone
+  for folder in . plot; do
+    code=0
+    err=$("$PROGRAM" -f $folder new 2>&1) || code=$?
+    [ "$code $err" = "4 fence: the folder is missing" ] || fail "$folder: exit $code: $err"
+  done
+)
