@@ -233,6 +233,28 @@ test "whatever fails, a private umask leaves no lock that shuts the others out" 
   })
 }
 
+test "a command whose folder is removed at any point says so, and blames nobody" with scenarios {
+  (command, has_season) = each(("new", false), ("join bob", true))
+  has_lock = each(false, true)
+  operation = each(1..=60)
+  scenarios.run(main.main, autostart: false, () => {
+    run_all(["-f lane new", "-f lane join ann"])
+    if not has_season { remove_file("lane/season") }
+    if not has_lock { remove_file("lane/.lock") }
+    (result, removal) = sim.pause_at_file_operation(
+      operation,
+      1h,
+      () => run_command("-f lane {command}"),
+      _ => io.remove_tree("lane"),
+    )
+
+    if operation == 60 { expect removal is none }  // So no operation was left out.
+    expect (result.exit_code, result.stderr) == (0, "")
+      or (result.exit_code, result.stderr) == (4, "fence: the folder is missing\n")
+      or (result.exit_code == 4 and has_season and result.stderr.contains("no season"))
+  })
+}
+
 const cats_weeks_away = "--as cat ahead 1-3 sow pumpkin a1, pay ann 1"
 
 test "whatever fails, an `ahead` changes all of its weeks or none" with scenarios {
