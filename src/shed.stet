@@ -32,6 +32,7 @@ const header = "over the garden fence, rules 2\n"
 const rules_1_header = "over the garden fence, rules 1\n"
 
 pub type Trouble =
+  | no_folder
   | no_season
   | has_season
   | sticky
@@ -44,6 +45,7 @@ pub type Trouble =
 Trouble is Shown {
   fn text(self) -> Text {
     match self {
+      :no_folder => "the folder is missing"
       :no_season => "there's no season in this folder: use --folder DIR, or begin one with `new`"
       :has_season => "this folder already has a season"
       :sticky => "players can't replace each other's files in a sticky folder: use one inside it"
@@ -54,6 +56,12 @@ Trouble is Shown {
       :unsure(why) => "the disk failed as the season was saved, so run that again: {why}"
     }
   }
+}
+
+// A lock or a draft has gone. That's another player's doing, unless the whole folder has gone too.
+fn why_missing(folder: io.Folder) -> Trouble {
+  _ = folder.list_names() catch io.Error { reason: :missing, .. } { return :no_folder }
+  :busy
 }
 
 // An empty file, under a name that no other command uses.
@@ -84,7 +92,7 @@ fn take_turn(folder: io.Folder) -> io.File {
     if not folder.exists(lock_name) { make_lock(folder) }
     folder.open_to_write(lock_name, create: false)
   } catch io.Error { reason: :missing, .. } {
-    fail Trouble.busy  // Somebody has just removed the lock, or its draft.
+    fail why_missing(folder)
   }
 
   lock.lock(wait: patience) catch io.Error { reason: :busy, .. } { fail Trouble.busy }
@@ -95,7 +103,9 @@ fn take_turn(folder: io.Folder) -> io.File {
 fn checksum(body: [u8]) -> [u8; 32] { sha256.sha256(concat([header, body])) }
 
 fn load(folder: io.Folder) -> Season {
-  contents = folder.read(season_name)
+  contents = folder.read(season_name) catch io.Error { reason: :missing, .. } {
+    fail Trouble.no_season
+  }
 
   // The last writer may have died between its rename and its sync. Nobody may be told of a week
   // that a power cut could still undo.
@@ -119,7 +129,9 @@ fn save(folder: io.Folder, was: read Season?, game: Season) {
     last replace_season(_, _, written) returned _ and written == game
   }
 
-  replace_season(folder, was, game) catch io.Error { reason: :missing, .. } { fail Trouble.busy }
+  replace_season(folder, was, game) catch io.Error { reason: :missing, .. } {
+    fail why_missing(folder)
+  }
 }
 
 // `Folder.save` won't do here, since the old file and any abandoned draft may be another user's.
@@ -148,7 +160,7 @@ fn replace_season(folder: io.Folder, was: read Season?, game: Season) {
   current = if folder.exists(season_name) { some(load(folder)) } else { none }
   if current != was {
     folder.remove(draft.name, durable: false)
-    fail Trouble.busy
+    fail if current is none { Trouble.no_season } else { Trouble.busy }
   }
 
   body = game.encode()
@@ -162,7 +174,10 @@ fn replace_season(folder: io.Folder, was: read Season?, game: Season) {
 
 // Begins a season, and returns whether other users may write to its folder.
 pub fn create(path: Path, game: Season) -> Bool {
-  folder = io.Folder.open_or_create(path)
+  folder = io.Folder.open_or_create(path) catch io.Error { reason: :missing, .. } {
+    fail Trouble.no_folder
+  }
+
   _turn = take_turn(folder)
   if folder.exists(season_name) { fail Trouble.has_season }
   save(folder, none, game)
