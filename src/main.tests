@@ -494,6 +494,42 @@ test "someone who can't write to the folder may look, unless a week is waiting t
   })
 }
 
+test "a season that's kept read-only can be read, with its lock or without" with scenarios {
+  with_lobby(() => {
+    for command in ["start", "--as ann plan 1 rest", "--as bob plan 1 rest"] { _ = fence(command) }
+    looks = ["account 1", "status", "--as ann try sow beans c1"]
+    answers = looks.map(look => fence(look))
+    saved = read_file_bytes("season")
+
+    if each(false, true) { io.remove(".lock") } else { file_details.chmod(".lock", 0o444) }
+    file_details.chmod("season", 0o444)
+    file_details.chmod(".", 0o555)
+    names = io.list_names(".")
+
+    expect looks.map(look => fence(look)) == answers
+    expect run_command("--as ann plan 2 rest").exit_code == 4
+    expect read_file_bytes("season") == saved and io.list_names(".") == names
+  })
+}
+
+test "an onlooker's `wait` outlasts the deadline, until a player resolves the week" with scenarios {
+  scenarios.run(main, autostart: false, () => {
+    for command in ["new --seed 1 --round 3s", "join ann", "join bob", "start"] {
+      _ = fence(command)
+    }
+
+    file_details.chmod(".", 0o555)
+    waiter = start_command("wait 1")
+    expect waiter.wait_for_exit(4s) is none
+    expect run_command("status")
+      == refusal(4, "week 1 is overdue, and needs a player to resolve it")
+
+    file_details.chmod(".", 0o755)
+    _ = fence("status")
+    expect waiter.wait_for_exit(1s) == 0 and waiter.stdout().starts_with("Week 1 was fair.")
+  })
+}
+
 test "`new` doesn't print the seed, whether it's drawn or chosen" with scenarios {
   scenarios.run(main, autostart: false, () => {
     expect fence(each("new", "new --seed 469853")).lines() == [
