@@ -1,7 +1,7 @@
 // These tests run the real main on a simulated machine.
 import server/scenarios {
-  CommandResult, check_all_or_nothing, check_concurrent, move_clock, read_file_bytes, run_command,
-  start_command, write_file,
+  CommandResult, HostProcess, check_all_or_nothing, check_concurrent, move_clock, read_file_bytes,
+  run_command, start_command, write_file,
 }
 import ./weather
 
@@ -527,6 +527,72 @@ test "an onlooker's `wait` outlasts the deadline, until a player resolves the we
     file_details.chmod(".", 0o755)
     _ = fence("status")
     expect waiter.wait_for_exit(1s) == 0 and waiter.stdout().starts_with("Week 1 was fair.")
+  })
+}
+
+// The lock's mode, or none if it's missing.
+const lock_modes: List<Int?> = [0o666, 0o444, 0o000, none]
+
+fn set_lock(mode: Int?) {
+  if mode is some(bits) { file_details.chmod(".lock", bits) } else { io.remove(".lock") }
+}
+
+fn only_looks(probe: Str) -> Bool {
+  probe == "ahead" or first_word(probe) is "status" | "account" | "wait" | "try" | "rules"
+}
+
+// The exit code is none if it's still waiting.
+fn outcome(command: HostProcess) -> (Int?, Text, Text) {
+  (command.wait_for_exit(50ms), command.stdout(), command.stderr())
+}
+
+test "an onlooker sees all that a player does, and changes nothing" with scenarios {
+  (lock, probe, weeks_closed) = (each(lock_modes), each(probes), each(none, some(1), some(12)))
+  with_lobby(() => {
+    _ = fence("--as ann ahead 3 hoe a")
+    if weeks_closed is some(weeks) {
+      _ = fence("start")
+      move_clock(weeks * 24h + 30s)  // This keeps the time left, in minutes, the same for both.
+      _ = fence("status")
+    }
+
+    set_lock(lock)
+    file_details.chmod(".", 0o555)
+    (saved, names) = (read_file_bytes("season"), io.list_names("."))
+    onlookers = outcome(start_command("--as ann {probe}"))
+    expect read_file_bytes("season") == saved and io.list_names(".") == names
+
+    file_details.chmod(".", 0o755)
+    io.remove(".lock")
+    players = outcome(start_command("--as ann {probe}"))
+    if only_looks(probe) { expect onlookers == players }
+    if read_file_bytes("season") != saved { expect onlookers.0 == 4 and onlookers.1 == "" }
+  })
+}
+
+test "while a week is overdue, an onlooker is told so, or waits as a player would" with scenarios {
+  (lock, probe) = (each(lock_modes), each(probes.filter(probe => probe is not "new" | "rules")))
+  with_week_open(() => {
+    move_clock(24h + 30s)
+    set_lock(lock)
+    file_details.chmod(".", 0o555)
+    onlooker = start_command("--as ann {probe}")
+    if first_word(probe) != "wait" {
+      expect outcome(onlooker)
+        == (4, "", "fence: week 1 is overdue, and needs a player to resolve it\n")
+      return
+    }
+
+    expect outcome(onlooker) == (none, "", "")
+    file_details.chmod(".", 0o755)
+    io.remove(".lock")
+    player = start_command("--as ann {probe}")
+    expect outcome(player) == outcome(onlooker)
+    for command in ["--as bob say Hello", "--as ann plan 2 rest", "--as bob plan 2 rest"] {
+      _ = fence(command)
+    }
+
+    expect outcome(player) == outcome(onlooker) and onlooker.exit_code() == 0
   })
 }
 

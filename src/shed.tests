@@ -58,6 +58,29 @@ test "a week that anyone has seen resolved stays so, after a crash and a power c
   })
 }
 
+test "an onlooker is never shown a week that a power cut could undo" with scenarios {
+  with_one_to_file(() => {
+    operation = each(1..=50)
+    (_, seen) = sim.pause_at_file_operation(
+      operation,
+      1h,
+      () => run_command(last_plan),
+      _ => {
+        remove_file(lock_name)
+        file_details.chmod(".", 0o555)
+        account = run_command("account 1")
+        power_loss()
+        account
+      },
+    )
+
+    if operation == 50 { expect seen is none }  // So no operation was left out.
+    if seen is some(account) {
+      expect account.exit_code <= 1 and run_command("account 1") == account
+    }
+  })
+}
+
 test "whatever fails, a deadline that several notice resolves the week once" with scenarios {
   with_one_to_file(() => {
     move_clock(25h)
