@@ -29,6 +29,8 @@ None.
 17. If I file what I tried and nobody else does anything that week, my account has those very lines,
     and any weeds that blew in.
 18. A try tells me nothing of anyone's plan or plan ahead, or of where weeds will blow in.
+19. Whoever may read the season can see its map and accounts, unless a week is overdue. They're never
+    shown a week that a crash could still undo.
 
 ## Other rules
 RULES.txt has the rules of play.
@@ -63,10 +65,13 @@ RULES.txt has the rules of play.
   unworkable is told that the season is over.
 - Gardeners who tie share a place, and each gets the whole prize for best in show. If no pumpkin
   weighs anything, nobody gets it.
-- Anyone who can open the folder may look at the map and the accounts, without joining. One who
-  can't write to it is refused while a week is overdue, until a player has resolved it.
-- A command gives up if another holds the lock for 15 seconds, but `wait` keeps trying. It's safe to
-  delete `.lock` then. Of two commands that overlap, one may have to be run again.
+- Looking takes no joining, but it does take a folder that can be listed and isn't sticky.
+- A `wait` that names no week, and begins while some are overdue, is for the one that's open once
+  they've closed. That's so for an onlooker too. Their `wait` stays idle while any week is overdue,
+  even a later one than it names.
+- A command only needs the lock to change the season or to resolve an overdue week. It gives up if
+  another holds the lock for 15 seconds, but `wait` keeps trying. It's safe to delete `.lock` then. Of
+  two commands that overlap, one may have to be run again.
 - If `wait` can't watch the folder, as when inotify is used up, it looks once a second. It still
   exits with 4 if the season is damaged or removed, or if it finds a different one in its place.
 - A folder holds one season. A sticky one, such as /tmp itself, is refused, since players couldn't

@@ -45,6 +45,10 @@ the game has saved a season, older ones refuse it, so have everyone update toget
 To play with others, use a folder that you can all write to, such as one of mode 770 in a group that
 you share. Each of you joins from your own account, and needs no `--as`.
 
+Somebody who may only read the folder is an onlooker. `status`, `account`, `wait`, `try` and `ahead`
+alone answer them as they would a player, and a command that would change the season exits with 4.
+While a week is overdue, they're refused until a player has resolved it, but their `wait` just waits.
+
 A name may have combining marks, as राम and น้ำ do, and an accented letter is the same whether it's
 typed as one character or two. An older copy of the game may refuse a season with such a name, and
 call it damaged, so have everyone update first. Names that only look alike, such as ann with a Latin

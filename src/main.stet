@@ -25,7 +25,7 @@ claim before shed.replace_season(_, was, now) inside shed.visit, shed.create {
   if was is some(earlier) { season.keeps_history(earlier, now) }
 }
 
-claim never uses files except [files.read, shed.visit, shed.create]
+claim never uses files except [files.read, io.Folder.sync, shed.visit, shed.create]
 
 // A file that's found in the folder could be any of the user's. So a command only adds to one
 // that it has just made, or changes the mode of one.
@@ -38,14 +38,17 @@ spec fn is_new(file: io.File) -> Bool {
 }
 
 // A week only closes, and a plan is only late, by the clock as it was read under the lock.
-claim before Clock.now inside shed.visit { shed.take_turn returned _ }
-claim before Season.catch_up(_, now) inside shed.visit { last Clock.now returned now }
-claim before Season.file(_, _, _, _, now) inside shed.visit { last Clock.now returned now }
-claim before Season.start(_, now) inside shed.visit { last Clock.now returned now }
+claim before Season.catch_up(_, now) inside shed.visit { was_read_in_turn(now) }
+claim before Season.file(_, _, _, _, now) inside shed.visit { was_read_in_turn(now) }
+claim before Season.start(_, now) inside shed.visit { was_read_in_turn(now) }
+
+spec fn was_read_in_turn(now: Moment) -> Bool {
+  shed.take_turn returned _ and after shed.take_turn returned _ { last Clock.now returned now }
+}
 
 // A plan ahead can't be changed for a week whose deadline has come, since that week has closed.
 claim before Season.plan_ahead(game, _, _, _) inside shed.visit {
-  last Clock.now returned now and not game.is_overdue(now)
+  last Clock.now returned now and was_read_in_turn(now) and not game.is_overdue(now)
 }
 
 // Whichever command asks, a plot is only taken, and its plans only read or changed, for the user
@@ -286,12 +289,12 @@ fn news(visit: Visit, week: Int, name: Text?) -> Text {
 
 // With no week, it waits for whatever comes next: the season's start or the open week's end.
 fn wait(folder: Path, name: Text?, chosen: WeekNumber?) -> Text {
-  first = shed.watch(folder, _ => true).game  // Unlike a look, this outlasts a held lock.
-  if name is not none { _ = my_seat(first, name) }
+  first = shed.peek(folder)
+  if name is not none { _ = my_seat(first.game, name) }
 
-  awaits_start = chosen is none and not first.has_started()
-  week = chosen else min(first.next_week(), season_weeks)
-  var heard = first.notices.size
+  awaits_start = chosen is none and not first.game.has_started()
+  week = chosen else first.game.week_at(first.now)
+  var heard = first.game.notices.size
   visit = shed.watch(folder, game => {
     for index in heard..game.notices.size {
       Console.print(status.notice_line(game, game.notices[index]).trim())

@@ -543,7 +543,7 @@ fn only_looks(probe: Str) -> Bool {
 
 // The exit code is none if it's still waiting.
 fn outcome(command: HostProcess) -> (Int?, Text, Text) {
-  (command.wait_for_exit(50ms), command.stdout(), command.stderr())
+  (command.wait_for_exit(1s), command.stdout(), command.stderr())
 }
 
 test "an onlooker sees all that a player does, and changes nothing" with scenarios {

@@ -442,6 +442,18 @@ spec fn Season.was_away(self, was: Season, index: Int) -> Bool {
 
 pub fn Season.is_overdue(self, now: Moment) -> Bool { @deadline is some(end) and now >= end }
 
+// The week that's open once those that are overdue have closed, or else the last one.
+pub fn Season.week_at(self, now: Moment) -> Int {
+  var week = min(@next_week(), season_weeks)
+  var end = @deadline else return week
+  while week < season_weeks and now >= end {
+    week += 1
+    end += @round
+  }
+
+  week
+}
+
 // Closes each week whose deadline has passed. It's closed as of that deadline and not of `now`, so
 // it makes no difference when anyone notices.
 pub fn Season.catch_up(edit self, now: Moment) {

@@ -169,6 +169,15 @@ test is_printable {
   "\u{9b}2J"           => false
 }
 
+test "the open week is known without closing those that are overdue" {
+  var season = started()
+  season.catch_up(opening + each(0, 1, 11, 12) * 24h)
+  now = opening + each(-1..=13) * 24h + each(-1ms, 0ms, 1h)
+  week = season.week_at(now)
+  season.catch_up(now)
+  expect week == min(season.next_week(), 12) and Season(1, 24h).week_at(now) == 1
+}
+
 test "a season can't follow one with another seed, other gardeners or other weeks" {
   var rested = started(), hoed = started()
   hoed.send(0, 1, "hoe a")

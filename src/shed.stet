@@ -1,13 +1,15 @@
 // The shared folder. A whole game is one file, so a change happens at a single rename, or not at
-// all. Commands take turns by a lock, but any player can delete that, so `save` doesn't rely on it.
+// all. Changes take turns by a lock, but any player can delete that, so `save` doesn't rely on it.
+// Reading the season takes no lock.
 //
-// Whoever may write to the folder may play. Other players can plant links there, so every name goes
-// through an `io.Folder`, which follows none.
+// Whoever may write to the folder may play, and whoever may only read it is an onlooker. Players
+// can plant links there, so every name goes through an `io.Folder`, which follows none.
 import file_details
 import file_watch
 import io
 import sha256
 import tasks
+import unix { FileInfo }
 import ./season { Season }
 
 const season_name = "season"
@@ -37,6 +39,7 @@ pub type Trouble =
   | has_season
   | sticky
   | busy
+  | overdue(week: Int)
   | other_rules
   | damaged
   | replaced
@@ -50,12 +53,21 @@ Trouble is Shown {
       :has_season => "this folder already has a season"
       :sticky => "players can't replace each other's files in a sticky folder: use one inside it"
       :busy => "another player's program is holding the folder: try again"
+      :overdue(week) => "week {week} is overdue, and needs a player to resolve it"
       :other_rules => "the file `season` wasn't written by this version of the game"
       :damaged => "the file `season` is damaged"
       :replaced => "another season has taken this one's place"
       :unsure(why) => "the disk failed as the season was saved, so run that again: {why}"
     }
   }
+}
+
+fn is_onlooker(path: Path) -> Bool {
+  FileInfo.check_access(path, :write) is :failed(:denied | :read_only)
+}
+
+fn refuse_sticky(folder: io.Folder) {
+  if (file_details.metadata_of(folder).mode & sticky_bit) != 0 { fail Trouble.sticky }
 }
 
 // A lock or a draft has gone. That's another player's doing, unless the whole folder has gone too.
@@ -86,7 +98,7 @@ fn make_lock(folder: io.Folder) {
 // The kernel releases the lock when the result is dropped or the process dies. It's on a file
 // because a lock on a folder doesn't reach other machines that mount it.
 fn take_turn(folder: io.Folder) -> io.File {
-  if (file_details.metadata_of(folder).mode & sticky_bit) != 0 { fail Trouble.sticky }
+  refuse_sticky(folder)
 
   lock = {
     if not folder.exists(lock_name) { make_lock(folder) }
@@ -103,12 +115,16 @@ fn take_turn(folder: io.Folder) -> io.File {
 fn checksum(body: [u8]) -> [u8; 32] { sha256.sha256(concat([header, body])) }
 
 fn load(folder: io.Folder) -> Season {
+  // Nobody may be told of a week that a power cut could still undo.
+  claim if succeeds {
+    after io.Folder.read returned _ { io.Folder.sync returned _ }
+  }
+
   contents = folder.read(season_name) catch io.Error { reason: :missing, .. } {
     fail Trouble.no_season
   }
 
-  // The last writer may have died between its rename and its sync. Nobody may be told of a week
-  // that a power cut could still undo.
+  // The last writer may be between its rename and its sync, or have died there.
   folder.sync()
 
   is_old = contents.starts_with(rules_1_header)
@@ -187,6 +203,27 @@ pub fn create(path: Path, game: Season) -> Bool {
 // The season as a visit left it, and the time that the visit went by.
 pub data Visit { game: Season, now: Moment }
 
+fn Visit.is_overdue(self) -> Bool { @game.is_overdue(@now) }
+
+// Reads the season as it's saved, in which a week may be overdue.
+pub fn peek(path: Path) -> Visit {
+  claim if succeeds { last load returned loaded and loaded == result.game }
+
+  folder = io.Folder.open_to_read(path) catch io.Error { reason: :missing, .. } {
+    fail Trouble.no_season
+  }
+
+  // The clock comes first, or a week that closed on time just after the read could seem overdue.
+  now = Clock.now()
+  game = load(folder)
+  refuse_sticky(folder)
+  Visit { game, now }
+}
+
+fn refuse_overdue(seen: Visit) {
+  if seen.is_overdue() { fail Trouble.overdue(seen.game.next_week()) }
+}
+
 // Takes a turn at the folder, resolves any week that's overdue, and then makes a change. Print only
 // after it returns, so that a stalled terminal doesn't hold up the other players.
 pub fn visit<E>(path: Path, change: fn(edit Season, Moment) fails E) -> Visit {
@@ -201,6 +238,7 @@ pub fn visit<E>(path: Path, change: fn(edit Season, Moment) fails E) -> Visit {
   }
 
   if not folder.exists(season_name) { fail Trouble.no_season }
+  if is_onlooker(path) { refuse_overdue(peek(path)) }
 
   _turn = take_turn(folder)
   var game = load(folder)
@@ -233,6 +271,9 @@ pub fn look(path: Path) -> Visit {
       and game == overdue.caught_up(now)
   }
 
+  seen = peek(path)
+  if not seen.is_overdue() { return seen }
+  if is_onlooker(path) { refuse_overdue(seen) }
   visit(path, (edit _, _) => {})
 }
 
@@ -242,8 +283,8 @@ const longest_nap = 30s
 // Other programs may have used up inotify. With no watch, it's this long between looks.
 const unwatched_nap = 1s
 
-// Looks at the season whenever it changes or a deadline passes, until `is_done` returns true. It
-// holds no lock in between.
+// Looks at the season whenever it changes or a deadline passes, until `is_done` returns true.
+// That's only asked while no week is overdue, so an onlooker waits for a player to resolve one.
 pub fn watch(path: Path, is_done: fn(Season) -> Bool) -> Visit {
   // This starts before the first look, so that no change can fall between the two. If it fails
   // because of the folder, that look says so.
@@ -251,16 +292,19 @@ pub fn watch(path: Path, is_done: fn(Season) -> Bool) -> Visit {
   var earlier: Season? = none
 
   loop {
-    seen = look(path) catch Trouble.busy { continue }
+    var seen = peek(path)
+    if seen.is_overdue() and not is_onlooker(path) {
+      seen = look(path) catch Trouble.busy { continue }
+    }
 
     // Only a watch would have seen the old season go before a new one was begun.
     if changes is none and earlier is some(was) and not seen.game.could_follow(was) {
       fail Trouble.replaced
     }
 
-    if is_done(seen.game) { return seen }
+    if not seen.is_overdue() and is_done(seen.game) { return seen }
 
-    nap = if seen.game.deadline is some(end) {
+    nap = if seen.game.deadline is some(end) and seen.now < end {
       min(end - seen.now, longest_nap)
     } else {
       longest_nap
@@ -285,5 +329,5 @@ fn sleep_until_change(edit changes: file_watch.TreeWatch, nap: Duration) -> Bool
   true
 }
 
-// Every look opens the lock, and would otherwise wake all who are watching.
+// The lock and the drafts would otherwise wake all who are watching.
 fn is_ignored(name: [u8], _is_folder: Bool) -> Bool { name != season_name.bytes }
