@@ -494,6 +494,25 @@ test "someone who can't write to the folder may look, unless a week is waiting t
   })
 }
 
+test "a player who can't write to the lock can play" with scenarios {
+  with_lobby(() => {
+    _ = fence("start")
+    file_details.chmod(".lock", 0o444)
+    _ = fence("--as ann plan 1 rest")
+    expect fence("--as bob plan 1 rest").starts_with("You filed last. Week 1 was fair.")
+  })
+}
+
+test "a player who can't even read the lock is told to delete it" with scenarios {
+  with_week_open(() => {
+    file_details.chmod(".lock", 0o000)
+    expect run_command("--as bob plan 1 rest")
+      == refusal(4, "access to the file `.lock` is denied: deleting `.lock` cures that")
+    io.remove(".lock")
+    expect fence("--as bob plan 1 rest").starts_with("You filed last.")
+  })
+}
+
 test "a season that's kept read-only can be read, with its lock or without" with scenarios {
   with_lobby(() => {
     for command in ["start", "--as ann plan 1 rest", "--as bob plan 1 rest"] { _ = fence(command) }

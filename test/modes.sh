@@ -61,3 +61,17 @@ fence status > out
 timeout 20 tail --pid=$waiter -f /dev/null || fail "the onlooker is still waiting"
 wait $waiter
 grep -q '^Week 1 was fair' heard
+
+# Players who can't write to the lock take turns, so just one of them files last.
+begin copied 24h
+chmod a-w copied/.lock
+for week in $(seq 1 12); do
+  fence --as ann plan "$week" rest > anns &
+  ann=$!
+  fence --as bob plan "$week" rest > bobs
+  wait $ann
+  [ "$(cat anns bobs | grep -c "^You filed last. Week $week was")" = 1 ] || fail "week $week"
+done
+
+chmod 0 copied/.lock
+refuses 'deleting `.lock`' --as ann say hello
