@@ -589,6 +589,29 @@ test "an onlooker sees all that a player does, and changes nothing" with scenari
   })
 }
 
+test "a player is answered alike whatever the lock's mode, or told to delete it" with scenarios {
+  (lock, probe, elapsed) = (each(lock_modes), each(probes), each(30s, 24h + 30s))
+  with_week_open(() => {
+    move_clock(elapsed)
+    saved = read_file_bytes("season") else panic("the season was saved")
+    ends = [some(0o666), lock].map(mode => {
+      write_file("season", saved)
+      set_lock(mode)
+      command = start_command("--as ann {probe}")
+      ended = (outcome(command), read_file_bytes("season"))
+      if command.exit_code() is none { command.signal(:kill) }
+      ended
+    })
+
+    ((exit_code, _, complaint), season_left) = ends[1]
+    if lock == 0o000 and complaint.contains("deleting `.lock`") {
+      expect exit_code == 4 and season_left == saved
+    } else {
+      expect ends[1] == ends[0]
+    }
+  })
+}
+
 test "while a week is overdue, an onlooker is told so, or waits as a player would" with scenarios {
   (lock, probe) = (each(lock_modes), each(probes.filter(probe => probe is not "new" | "rules")))
   with_week_open(() => {

@@ -8,7 +8,7 @@ import tasks
 import unix { Watch, Watcher }
 import server/scenarios {
   check_all_or_nothing, check_concurrent, move_clock, power_loss, remove_file, run_command,
-  set_disk_fault, start_command,
+  set_disk_fault, start_command, write_file,
 }
 import ./main
 
@@ -131,6 +131,68 @@ test "a command gives up on a held lock after 15 seconds, but `wait` keeps tryin
     expect suspended.wait_for_exit(1m) == 0 and waiter.wait_for_exit(1s) is none
     run_all([last_plan])
     expect waiter.wait_for_exit(1s) == 0
+  })
+}
+
+// Each player meets the lock with one of these modes, as its owner and a neighbor do after `cp -r`.
+const readable_modes = [0o666, 0o444]
+
+test "players take turns, whichever of them can write to the lock" with scenarios {
+  with_one_to_file(() => {
+    file_details.chmod(lock_name, each(readable_modes))
+    suspended = start_command("", program: "suspended")
+    expect suspended.wait_for_exit(1s) is none
+
+    file_details.chmod(lock_name, each(readable_modes))
+    impatient = start_command(replacement)
+    expect impatient.wait_for_exit(14s) is none and impatient.wait_for_exit(2s) == 4
+    expect impatient.stderr().contains(gave_way[0])
+
+    if each(false, true) {
+      remove_file(lock_name)
+      run_all([last_plan])
+    } else {
+      expect suspended.wait_for_exit(35s) is none
+      expect start_command(last_plan).wait_for_exit(14s) == 0 and suspended.exit_code() == 0
+    }
+  })
+}
+
+test "of two plans that race for a read-only lock, both count, and one is last" with scenarios {
+  with_one_to_file(() => {
+    run_all([last_plan, "--as ann plan 2 rest"])
+    file_details.chmod(lock_name, 0o444)
+    commands: [Str] = ["--as bob plan 2 rest", "--as cat plan 2 rest"]
+    results = simulate(only: [], () => tasks.map(commands, command => run_command(command)))
+    expect results.all(result => result.exit_code == 0)
+    expect results.count(result => result.stdout.starts_with("You filed last.")) == 1
+  })
+}
+
+test "a week resolves once, whatever is done to the lock as the last plan is filed" with scenarios {
+  with_one_to_file(() => {
+    file_details.chmod(lock_name, each(readable_modes))
+    operation = each(1..=50)
+    (result, seen) = sim.pause_at_file_operation(
+      operation,
+      1h,
+      () => run_command(replacement),
+      _ => {
+        remove_file(lock_name)
+        write_file(lock_name, "")
+        file_details.chmod(lock_name, each(readable_modes))
+        (run_command(last_plan), run_command("account 1"))
+      },
+    )
+
+    if operation == 50 { expect seen is none }  // So no operation was left out.
+    if seen is some((filed, account)) and filed.exit_code == 0 {
+      expect run_command("account 1") == account
+    }
+
+    run_all([last_plan])
+    plan = if result.exit_code == 0 { "sow flowers c2, pay bob 1" } else { "sow beans c2" }
+    expect run_command("account").stdout.contains("ann: {plan}\n")
   })
 }
 
