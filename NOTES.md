@@ -5,7 +5,8 @@ None.
 
 ## Rules that must always hold
 1. The harvest is the same whichever of us filed first, and whoever happened to resolve the week.
-2. Each week resolves exactly once, even after a crash, and what happened in it never changes.
+2. Each week resolves exactly once, even after a crash and whatever each of us may do with `.lock`,
+   and what happened in it never changes.
 3. A plan that I file counts whole, or I'm told that it's late and what counted instead. It never
    slips into another week.
 4. A week closes when we've all filed or at its deadline, and never sooner. A plan ahead isn't
@@ -72,6 +73,9 @@ RULES.txt has the rules of play.
 - A command only needs the lock to change the season or to resolve an overdue week. It gives up if
   another holds the lock for 15 seconds, but `wait` keeps trying. It's safe to delete `.lock` then. Of
   two commands that overlap, one may have to be run again.
+- A player who can only read `.lock` takes turns with the rest, and leaves it as it is. Two of them
+  on different machines may overlap. One who can't read it may look, but to change the season or
+  resolve a week they're told to delete it.
 - If `wait` can't watch the folder, as when inotify is used up, it looks once a second. It still
   exits with 4 if the season is damaged or removed, or if it finds a different one in its place.
 - A folder holds one season. A sticky one, such as /tmp itself, is refused, since players couldn't

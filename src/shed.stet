@@ -39,6 +39,7 @@ pub type Trouble =
   | has_season
   | sticky
   | busy
+  | locked_out
   | overdue(week: Int)
   | other_rules
   | damaged
@@ -53,6 +54,7 @@ Trouble is Shown {
       :has_season => "this folder already has a season"
       :sticky => "players can't replace each other's files in a sticky folder: use one inside it"
       :busy => "another player's program is holding the folder: try again"
+      :locked_out => "access to the file `.lock` is denied: deleting `.lock` cures that"
       :overdue(week) => "week {week} is overdue, and needs a player to resolve it"
       :other_rules => "the file `season` wasn't written by this version of the game"
       :damaged => "the file `season` is damaged"
@@ -95,20 +97,40 @@ fn make_lock(folder: io.Folder) {
   }
 }
 
-// The kernel releases the lock when the result is dropped or the process dies. It's on a file
-// because a lock on a folder doesn't reach other machines that mount it.
-fn take_turn(folder: io.Folder) -> io.File {
+// The kernel releases these locks when they're dropped or the process dies.
+data Turn { file: io.File, folder: io.Lock? = none }
+
+// The lock is on a file because a lock on a folder doesn't reach other machines that mount it.
+fn take_turn(path: Path, folder: io.Folder) -> Turn {
   refuse_sticky(folder)
 
-  lock = {
+  {
     if not folder.exists(lock_name) { make_lock(folder) }
-    folder.open_to_write(lock_name, create: false)
-  } catch io.Error { reason: :missing, .. } {
-    fail why_missing(folder)
-  }
+    file = folder.open_to_write(lock_name, create: false) catch e {
+      if e.reason is not :denied or is_onlooker(path) { fail e }
+      return take_turn_by_reading(folder)
+    }
 
-  lock.lock(wait: patience) catch io.Error { reason: :busy, .. } { fail Trouble.busy }
-  lock
+    file.lock(wait: patience)
+    Turn { file }
+  } catch io.Error(e) {
+    match e.reason {
+      :missing => fail why_missing(folder)
+      :busy => fail Trouble.busy
+      else => fail e
+    }
+  }
+}
+
+// A player who can't write to the lock can only share it. That keeps out those who can, and the
+// folder's own lock keeps out those who can't. Only they take that, so deleting the lock still
+// frees everyone from a suspended program.
+fn take_turn_by_reading(folder: io.Folder) -> Turn {
+  file = folder.open(lock_name) catch io.Error { reason: :denied, .. } { fail Trouble.locked_out }
+  gives_up = Clock.monotonic() + patience
+  folder_lock = folder.lock(wait: patience)
+  file.lock(wait: max(gives_up - Clock.monotonic(), 0s), shared: true)
+  Turn { file, folder: folder_lock }
 }
 
 // It covers the header, so that damage can't turn one rules number into the other.
@@ -194,7 +216,7 @@ pub fn create(path: Path, game: Season) -> Bool {
     fail Trouble.no_folder
   }
 
-  _turn = take_turn(folder)
+  _turn = take_turn(path, folder)
   if folder.exists(season_name) { fail Trouble.has_season }
   save(folder, none, game)
   (file_details.metadata_of(folder).mode & 0o022) != 0
@@ -240,7 +262,7 @@ pub fn visit<E>(path: Path, change: fn(edit Season, Moment) fails E) -> Visit {
   if not folder.exists(season_name) { fail Trouble.no_season }
   if is_onlooker(path) { refuse_overdue(peek(path)) }
 
-  _turn = take_turn(folder)
+  _turn = take_turn(path, folder)
   var game = load(folder)
 
   // The clock is read under the lock, so a plan that waited past the deadline is late.

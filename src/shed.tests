@@ -113,7 +113,7 @@ test "of two seasons that are begun at once, one is refused" with scenarios {
 
 // Another player's program, which is suspended for a minute while it has the lock.
 fn suspended_player() -> u8 {
-  _turn = take_turn(io.Folder.open_to_edit(".")) catch _ { return 1 }
+  _turn = take_turn(".", io.Folder.open_to_edit(".")) catch _ { return 1 }
   _ = tasks.sleep(1m)
   0
 }
