@@ -447,6 +447,34 @@ test "someone who waits hears the talk, and gets the account when the last plan 
   })
 }
 
+const replaced = "fence: another season has taken this one's place\n"
+
+test "`wait` prints nothing of a season that's moved into its place" with scenarios {
+  with_week_open(() => {
+    for command in ["new --seed 9", "join cat", "join dan", "start", "--as cat say Hello"] {
+      _ = fence("-f other {command}")
+    }
+
+    for name in ["cat", "dan"] { _ = fence("-f other --as {name} plan 1 rest") }
+    waiter = start_command("wait 1")
+    expect waiter.wait_for_exit(1s) is none
+    io.rename("other/season", "season")
+    expect outcome(waiter) == (4, "", replaced)
+  })
+}
+
+test "`wait` ends if an older copy is put back, and later commands go by that" with scenarios {
+  with_lobby(() => {
+    _ = fence("start")
+    io.copy_file("season", "backup")
+    for name in ["ann", "bob"] { _ = fence("--as {name} plan 1 rest") }
+    waiter = start_command("wait 2")
+    expect waiter.wait_for_exit(1s) is none
+    io.rename("backup", "season")
+    expect outcome(waiter) == (4, "", replaced) and fence("status").contains("Week 1 of 12")
+  })
+}
+
 test "those who wait see the season start, and resolve the week at its deadline" with scenarios {
   scenarios.run(main, autostart: false, () => {
     for command in ["new --round 100s", "join ann", "join bob"] { _ = fence(command) }
