@@ -287,8 +287,18 @@ fn news(visit: Visit, week: Int, name: Text?) -> Text {
   account.of_week(visit.game, week) + status.talk(visit.game, week) + "\n" + overview(visit, name)
 }
 
+spec fn follows_all_seen(game: Season) -> Bool {
+  (every shed.peek returned seen { season.is_same_season(seen.game, game) })
+    and every shed.visit returned seen { season.is_same_season(seen.game, game) }
+}
+
 // With no week, it waits for whatever comes next: the season's start or the open week's end.
 fn wait(folder: Path, name: Text?, chosen: WeekNumber?) -> Text {
+  // It only reports on the season that it began waiting for.
+  claim before status.notice_line(game, _) { follows_all_seen(game) }
+  claim before account.of_week(game, _) { follows_all_seen(game) }
+  claim before overview(visit, _) { follows_all_seen(visit.game) }
+
   first = shed.peek(folder)
   if name is not none { _ = my_seat(first.game, name) }
 

@@ -176,9 +176,18 @@ spec fn Season.keeps_plans_ahead(self, was: Season) -> Bool {
   }
 }
 
+// A season is another one if its seed differs, or if it doesn't begin with the gardeners and the
+// resolved weeks that were seen.
+pub spec fn is_same_season(seen: Season, now: Season) -> Bool {
+  seen.seed == now.seed
+    and seen.gardeners.is_prefix_of(now.gardeners)
+    and seen.weeks.is_prefix_of(now.weeks)
+}
+
 // Whether play could have led here from `earlier`.
 pub fn Season.could_follow(self, earlier: Season) -> Bool {
   claim if keeps_history(earlier, self) { result }
+  claim result == is_same_season(earlier, self)
 
   @seed == earlier.seed
     and @gardeners.starts_with(earlier.gardeners)

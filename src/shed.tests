@@ -522,3 +522,80 @@ test "real trouble with the folder ends `wait`, with a watch or without" with sc
     expect waiter.wait_for_exit(longest_nap + 1s) == 4
   })
 }
+
+// Seasons that differ in one way from Ann and Bob's, in which week 1 has closed with no plans.
+table Impostor    | commands: Text {
+  other_seed      | "new --seed 9; join ann; join bob; start"
+  other_gardeners | "new --seed 1; join ann; join cat; start"
+  other_week      | "new --seed 1; join ann; join bob; start; --as ann plan 1 hoe a"
+  not_started     | "new --seed 1; join ann; join bob"
+}
+
+type Swap = renamed | overwritten | removed_first
+
+fn put_in_place(saved: [u8], swap: Swap) {
+  match swap {
+    :renamed => {}
+    :overwritten => write_file(season_name, "")
+    :removed_first => io.remove(season_name)
+  }
+
+  _ = tasks.sleep(200ms)
+  io.save(season_name, saved)
+}
+
+const replaced = "fence: another season has taken this one's place\n"
+
+test "`wait` tells of no other season, however it's put there" with scenarios {
+  with_broken(BrokenWatch { step: :open }, 24h, () => {
+    // With no impostor, it's this older copy, whose week 1 would close just as the real one does.
+    var other = io.read(season_name)
+    impostor = each(Impostor.all.map(kind => some(kind)) + [none])
+    if impostor is some(kind) {
+      for command in kind.commands.split(';') { run_all(["-f other {command}"]) }
+    }
+
+    move_clock(25h)
+    if impostor is not none {
+      run_all(["-f other --as ann say Hello"])
+      other = io.read("other/season")
+    }
+
+    waiter = start_command("wait 2", program: each("main", "unwatched"))
+    expect waiter.wait_for_exit(each(500ms, 1s)) is none
+    put_in_place(other, each(Swap.all))
+    expect waiter.wait_for_exit(3s) == 4 and waiter.stdout() == "" and waiter.stderr() == replaced
+    expect io.read(season_name) == other
+  })
+}
+
+test "`wait` carries on if its own season is put back as it was" with scenarios {
+  with_broken(BrokenWatch { step: :open }, 24h, () => {
+    waiter = start_command("wait 1", program: each("main", "unwatched"))
+    expect waiter.wait_for_exit(each(100ms, 1s)) is none
+    put_in_place(io.read(season_name), each(Swap.all))
+    run_all(["--as ann plan 1 rest", "--as bob plan 1 rest"])
+    expect waiter.wait_for_exit(3s) == 0 and waiter.stdout().starts_with("Week 1 was fair.")
+  })
+}
+
+test "`wait` keeps to the first season that it read, whenever that's replaced" with scenarios {
+  with_one_to_file(() => {
+    for command in ["new --seed 9", "join dan", "join eve", "start", "--as dan say Hello"] {
+      run_all(["-f other {command}"])
+    }
+
+    move_clock(each(0h, 25h))
+    (result, _) = sim.pause_at_file_operation(
+      each(1..=60),
+      1h,
+      () => run_command("--as ann wait 2"),
+      _ => io.rename("other/season", season_name),
+    )
+
+    // If it only ever read the other season, Ann isn't in it.
+    expect result.stdout == ""
+    expect (result.exit_code, result.stderr) == (4, replaced)
+      or (result.exit_code, result.stderr) == (1, "fence: no gardener has that name\n")
+  })
+}
