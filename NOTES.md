@@ -32,6 +32,7 @@ None.
 18. A try tells me nothing of anyone's plan or plan ahead, or of where weeds will blow in.
 19. Whoever may read the season can see its map and accounts, unless a week is overdue. They're never
     shown a week that a crash could still undo.
+20. `wait` only reports on the season that I began waiting for.
 
 ## Other rules
 RULES.txt has the rules of play.
@@ -78,6 +79,8 @@ RULES.txt has the rules of play.
   resolve a week they're told to delete it.
 - If `wait` can't watch the folder, as when inotify is used up, it looks once a second. It still
   exits with 4 if the season is damaged or removed, or if it finds a different one in its place.
+- A running `wait` that can't read the season tries once more after half a second, in case it's being
+  copied or moved. A season that's put in place by hand just as a command saves may be overwritten.
 - A folder holds one season. A sticky one, such as /tmp itself, is refused, since players couldn't
   replace each other's saves there.
 - A season that's damaged, or was written under other rules, is refused and left as it is. One from

@@ -28,6 +28,12 @@ plots:
 `fence` alone shows the map, the weather and who has filed. `fence wait` prints what's said until the
 week resolves, and then its account.
 
+If another season takes this one's place, `wait` exits with 4 and prints nothing of it. A season is
+another if its seed differs, or if it doesn't begin with the gardeners and resolved weeks that this
+`wait` has already seen. So it can't tell an older copy that only lacks talk, plans or the start, or a
+new season with the same seed and gardeners before it has seen a week resolve. A command that's run
+afterwards carries on from the season that's there.
+
 To spot a slip in time, try a plan first. `fence try` prints your part of the open week's account, as
 it would be with that plan if nobody else did anything, less any weeds that will blow in. It files
 nothing.

@@ -287,17 +287,12 @@ fn news(visit: Visit, week: Int, name: Text?) -> Text {
   account.of_week(visit.game, week) + status.talk(visit.game, week) + "\n" + overview(visit, name)
 }
 
-spec fn follows_all_seen(game: Season) -> Bool {
-  (every shed.peek returned seen { season.is_same_season(seen.game, game) })
-    and every shed.visit returned seen { season.is_same_season(seen.game, game) }
-}
-
 // With no week, it waits for whatever comes next: the season's start or the open week's end.
 fn wait(folder: Path, name: Text?, chosen: WeekNumber?) -> Text {
   // It only reports on the season that it began waiting for.
-  claim before status.notice_line(game, _) { follows_all_seen(game) }
-  claim before account.of_week(game, _) { follows_all_seen(game) }
-  claim before overview(visit, _) { follows_all_seen(visit.game) }
+  claim before status.notice_line(game, _) { shed.follows_all_seen(game) }
+  claim before account.of_week(game, _) { shed.follows_all_seen(game) }
+  claim before overview(visit, _) { shed.follows_all_seen(visit.game) }
 
   first = shed.peek(folder)
   if name is not none { _ = my_seat(first.game, name) }
@@ -305,7 +300,7 @@ fn wait(folder: Path, name: Text?, chosen: WeekNumber?) -> Text {
   awaits_start = chosen is none and not first.game.has_started()
   week = chosen else first.game.week_at(first.now)
   var heard = first.game.notices.size
-  visit = shed.watch(folder, game => {
+  visit = shed.watch(folder, first.game, game => {
     for index in heard..game.notices.size {
       Console.print(status.notice_line(game, game.notices[index]).trim())
     }

@@ -235,6 +235,10 @@ pub fn peek(path: Path) -> Visit {
     fail Trouble.no_season
   }
 
+  peek_in(folder)
+}
+
+fn peek_in(folder: io.Folder) -> Visit {
   // The clock comes first, or a week that closed on time just after the read could seem overdue.
   now = Clock.now()
   game = load(folder)
@@ -260,7 +264,7 @@ pub fn visit<E>(path: Path, change: fn(edit Season, Moment) fails E) -> Visit {
   }
 
   if not folder.exists(season_name) { fail Trouble.no_season }
-  if is_onlooker(path) { refuse_overdue(peek(path)) }
+  if is_onlooker(path) { refuse_overdue(peek_in(folder)) }
 
   _turn = take_turn(path, folder)
   var game = load(folder)
@@ -305,23 +309,31 @@ const longest_nap = 30s
 // Other programs may have used up inotify. With no watch, it's this long between looks.
 const unwatched_nap = 1s
 
-// Looks at the season whenever it changes or a deadline passes, until `is_done` returns true.
-// That's only asked while no week is overdue, so an onlooker waits for a player to resolve one.
-pub fn watch(path: Path, is_done: fn(Season) -> Bool) -> Visit {
+// `cp` empties a file before it fills it, and a swap by `mv` leaves a gap.
+const time_to_settle = 500ms
+
+// Looks at the season that `first` was, whenever it changes or a deadline passes, until `is_done`
+// returns true. That's only asked while no week is overdue, so an onlooker waits for a player to
+// resolve one. It's inline so that a caller's claims can see which seasons `is_done` is given.
+pub inline fn watch(path: Path, first: Season, is_done: fn(Season) -> Bool) -> Visit {
   // This starts before the first look, so that no change can fall between the two. If it fails
   // because of the folder, that look says so.
   var changes = some(file_watch.watch_tree_filtered(path, [], is_ignored)) catch _ { none }
-  var earlier: Season? = none
+  var latest = first
 
   loop {
-    var seen = peek(path)
-    if seen.is_overdue() and not is_onlooker(path) {
-      seen = look(path) catch Trouble.busy { continue }
+    invariant season.is_same_season(first, latest) and follows_all_seen(latest)
+
+    var seen = peek(path) catch _ {
+      _ = tasks.sleep(time_to_settle)
+      peek(path)
     }
 
-    // Only a watch would have seen the old season go before a new one was begun.
-    if changes is none and earlier is some(was) and not seen.game.could_follow(was) {
-      fail Trouble.replaced
+    // This comes before any week is resolved, which could make an older copy look like the season.
+    follow(edit latest, seen.game)
+    if seen.is_overdue() and not is_onlooker(path) {
+      seen = visit(path, (edit _, _) => {}) catch Trouble.busy { continue }
+      follow(edit latest, seen.game)
     }
 
     if not seen.is_overdue() and is_done(seen.game) { return seen }
@@ -332,13 +344,22 @@ pub fn watch(path: Path, is_done: fn(Season) -> Bool) -> Visit {
       longest_nap
     }
 
-    earlier = seen.game
     if edit changes is some(tree) {
       if not sleep_until_change(edit tree, nap) { changes = none }
     } else {
       _ = tasks.sleep(min(nap, unwatched_nap))
     }
   }
+}
+
+pub spec fn follows_all_seen(game: Season) -> Bool {
+  (every peek returned seen { season.is_same_season(seen.game, game) })
+    and every visit returned seen { season.is_same_season(seen.game, game) }
+}
+
+fn follow(edit latest: Season, found: Season) {
+  if not found.could_follow(latest) { fail Trouble.replaced }
+  latest = found
 }
 
 // Returns false if the watch has broken down, and fails if the folder has gone.

@@ -585,13 +585,20 @@ test "`wait` keeps to the first season that it read, whenever that's replaced" w
       run_all(["-f other {command}"])
     }
 
-    move_clock(each(0h, 25h))
+    is_overdue = each(false, true)
+    if is_overdue { move_clock(25h) }
     (result, _) = sim.pause_at_file_operation(
       each(1..=60),
       1h,
       () => run_command("--as ann wait 2"),
       _ => io.rename("other/season", season_name),
     )
+
+    // A rename takes no lock, so one that falls just before `wait` saves the week is overwritten.
+    if is_overdue and run_command("--as ann").exit_code == 0 {
+      expect result.exit_code == 0 and result.stdout.starts_with("Week 2 was wet.\n\nann: ")
+      return
+    }
 
     // If it only ever read the other season, Ann isn't in it.
     expect result.stdout == ""

@@ -13,7 +13,7 @@ for swap in \
   "mv lane old; mv other lane" \
   "rm -r lane; cp -r other lane"
 do
-  rm -rf lane other old
+  rm -rf lane other old heard
   {
     begin lane 1 ann bob
     begin other 9 cat dan
