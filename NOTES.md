@@ -80,7 +80,8 @@ RULES.txt has the rules of play.
 - If `wait` can't watch the folder, as when inotify is used up, it looks once a second. It still
   exits with 4 if the season is damaged or removed, or if it finds a different one in its place.
 - A running `wait` that can't read the season tries once more after half a second, in case it's being
-  copied or moved. A season that's put in place by hand just as a command saves may be overwritten.
+  copied or moved. It can take 30 seconds to notice that a link or a folder above leads elsewhere.
+- A season that's put in place by hand just as a command saves may be overwritten.
 - A folder holds one season. A sticky one, such as /tmp itself, is refused, since players couldn't
   replace each other's saves there.
 - A season that's damaged, or was written under other rules, is refused and left as it is. One from

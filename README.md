@@ -96,7 +96,7 @@ and its payments fit in your purse.
   only then, even if one command closes several weeks. What's skipped is just what RULES.txt says,
   going by that week's plot, purse and weather. The rest is carried out as a filed plan is.
 - **Closing a week.** Filing closes it if everyone else has filed, and only then. Otherwise it closes
-  as of its deadline, and `status` and `account` first close any week that's overdue. A week's
+  as of its deadline, and `status` and `account` never answer while a week is overdue. A week's
   deadline never moves, and the next week's is never earlier. A plan is only late if its week has
   closed or its deadline has come, and then it always is. The time that counts is when your command
   gets its turn at the folder, and not when you typed it.
@@ -107,7 +107,11 @@ and its payments fit in your purse.
   in any other way. Mixing `ahead` commands in with the plans is only tested.
 - **History.** No command loses or alters a resolved week, the seed or a gardener, and a command only
   goes by a season that it has read from the folder or saved there. But if somebody puts back an older
-  copy of the file `season`, the game carries on from that.
+  copy of the file `season`, later commands carry on from that. The folder is synced after each read
+  of the season, before it's used.
+- **Waiting.** Each remark, account and overview that `wait` prints is from a season that has the seed
+  of every one that it has read, and begins with their gardeners and resolved weeks. That it exits
+  with 4 for another season, and carries on with its own, is only tested.
 - **Coins.** A purse changes only by its sales and the payments made from it and to it. Payments
   neither make nor lose coins, and nobody is ever in debt.
 - **Sealed plans.** A command only looks up or changes a plan or plan ahead for the user who joined
@@ -134,6 +138,10 @@ The proofs leave these parts of those rules to the tests:
 - That the lock and the save make each change happen once or not at all. That's tried with simulated
   races, kills, power cuts and failing disks, with a lock that's deleted while it's held, and with
   sixteen real processes that are killed at random.
+- That an onlooker is answered as a player is, changes nothing and is shown no week that a power cut
+  could undo, and that a player who can only read `.lock` takes turns with the rest. Every command is
+  tried with `.lock` writable, read-only, unreadable and missing. Real modes are tried as one user.
+- That a command whose folder is removed, at any step, blames no other player.
 - That a file or a link that a neighbor plants in the folder never gets one of your own files
   changed or opened up. A claim covers only the calls that write and set modes today.
 - That copies with the same rules number play alike. Each number has a fingerprint of 2,424 skies,

@@ -291,6 +291,7 @@ fn news(visit: Visit, week: Int, name: Text?) -> Text {
 fn wait(folder: Path, name: Text?, chosen: WeekNumber?) -> Text {
   // It only reports on the season that it began waiting for.
   claim before status.notice_line(game, _) { shed.follows_all_seen(game) }
+  claim before status.talk(game, _) { shed.follows_all_seen(game) }
   claim before account.of_week(game, _) { shed.follows_all_seen(game) }
   claim before overview(visit, _) { shed.follows_all_seen(visit.game) }
 
