@@ -242,7 +242,13 @@ fn leave_plan(folder: Path, name: Text?, weeks: Weeks, text: Str) -> Visit {
 
     // The visit has already closed each week whose deadline has come.
     if weeks.first < game.next_week() { fail too_late(game, seat, weeks.first) }
-    game.plan_ahead(seat, weeks, notation.read_plan(text, game.names()))
+    plan = notation.read_plan(text, game.names())
+    game.plan_ahead(seat, weeks, plan)
+
+    // The visit then saves just this season.
+    prove every week in weeks.first..=weeks.last {
+      (game.own_plan_ahead(seat, week) else plans.Plan {}) == plan
+    }
   })
 }
 
