@@ -4,35 +4,31 @@
 None.
 
 ## Rules that must always hold
-1. The harvest is the same whichever of us filed first, and whoever happened to resolve the week.
+1. The harvest is the same whichever of us filed first, and whoever resolved the week, however late.
 2. Each week resolves exactly once, even after a crash and whatever each of us may do with `.lock`,
    and what happened in it never changes.
 3. A plan that I file counts whole, or I'm told that it's late and what counted instead. It never
    slips into another week.
-4. A week closes when we've all filed or at its deadline, and never sooner. A plan ahead isn't
-   filing.
-5. Nobody else sees or replaces my plan while the week is open.
-6. Paying a neighbor neither makes nor loses coins, and nobody ends up in debt.
-7. Nobody grows a prize pumpkin without a neighbor's flowers.
-8. Two copies of the game that accept the same season play by the same rules.
-9. The account tells me truly whose beans, flowers or weeds reached my beds.
-10. Until the show, the game tells whoever began the season no more of its weather and weeds than it
-    tells the rest of us.
-11. A name means one gardener, however its case and accents are typed. Turkish ı and İ are letters
-    of their own.
+4. A week closes when we've all filed or at its deadline, and never sooner. Neither leaving a plan
+   ahead nor trying one is filing.
+5. Nobody else sees or changes my plan while its week is open, or my plan ahead, even by a try. They
+   only learn that I had a plan ahead from the account of a week in which it counted.
+6. My plan ahead counts just when its week reaches the deadline without my plan. An `ahead` changes
+   all of its weeks or none, even after a crash.
+7. A try changes no plan. If I file what I tried and nobody else does anything that week, my account
+   has those very lines, and any weeds that blew in.
+8. Until the show, the game tells whoever began the season no more of its weather and weeds than it
+   tells the rest of us, and a try tells nobody where weeds will blow in.
+9. Paying a neighbor neither makes nor loses coins, and nobody ends up in debt.
+10. Nobody grows a prize pumpkin without a neighbor's flowers.
+11. The account tells me truly whose beans, flowers or weeds reached my beds.
 12. The show counts all that the rules say I've earned, and places us by that alone.
-13. My plan ahead counts just when its week reaches the deadline without my plan, and the same
-    whoever resolves it, however late.
-14. Until then nobody else can see it, change it or tell that I have one. They only learn of it from
-    the account of a week in which it counted.
-15. An `ahead` changes all of its weeks or none, even after a crash.
-16. Trying a plan files nothing, changes no plan, and never closes a week early.
-17. If I file what I tried and nobody else does anything that week, my account has those very lines,
-    and any weeds that blew in.
-18. A try tells me nothing of anyone's plan or plan ahead, or of where weeds will blow in.
-19. Whoever may read the season can see its map and accounts, unless a week is overdue. They're never
+13. A name means one gardener, however its case and accents are typed. Turkish ı and İ are letters
+    of their own.
+14. Two copies of the game that accept the same season play by the same rules.
+15. Whoever may read the season can see its map and accounts, unless a week is overdue. They're never
     shown a week that a crash could still undo.
-20. `wait` only reports on the season that I began waiting for.
+16. `wait` only reports on the season that I began waiting for.
 
 ## Other rules
 RULES.txt has the rules of play.
