@@ -7,8 +7,8 @@ import system { FsError }
 import tasks
 import unix { Watch, Watcher }
 import server/scenarios {
-  check_all_or_nothing, check_concurrent, move_clock, power_loss, remove_file, run_command,
-  set_disk_fault, start_command, write_file,
+  HostProcess, check_all_or_nothing, check_concurrent, move_clock, power_loss, remove_file,
+  run_command, set_disk_fault, start_command, write_file,
 }
 import ./main
 
@@ -118,7 +118,21 @@ fn suspended_player() -> u8 {
   0
 }
 
+// A `wait` only needs the lock once its week is overdue. It then has to outlast the 15 seconds for
+// which it tries at a time. Before that, it's the last plan that ends it.
+fn expect_to_outlast(waiter: HostProcess, suspended: HostProcess, is_overdue: Bool) {
+  expect waiter.wait_for_exit(40s) is none and suspended.exit_code() is none
+  expect suspended.wait_for_exit(1m) == 0
+  if not is_overdue {
+    expect waiter.wait_for_exit(1s) is none
+    run_all([last_plan])
+  }
+
+  expect waiter.wait_for_exit(1s) == 0 and waiter.stdout().starts_with("Week 1 was fair.")
+}
+
 test "a command gives up on a held lock after 15 seconds, but `wait` keeps trying" with scenarios {
+  is_overdue = each(false, true)
   with_one_to_file(() => {
     waiter = start_command("wait")
     expect waiter.wait_for_exit(1s) is none
@@ -128,9 +142,21 @@ test "a command gives up on a held lock after 15 seconds, but `wait` keeps tryin
     filer = start_command(last_plan)
     expect filer.wait_for_exit(14s) is none and filer.wait_for_exit(2s) == 4
 
-    expect suspended.wait_for_exit(1m) == 0 and waiter.wait_for_exit(1s) is none
-    run_all([last_plan])
-    expect waiter.wait_for_exit(1s) == 0
+    if is_overdue { move_clock(24h) }
+    expect_to_outlast(waiter, suspended, is_overdue)
+  })
+}
+
+test "`wait` can begin while the lock is held" with scenarios {
+  is_overdue = each(false, true)
+  with_one_to_file(() => {
+    suspended = start_command("", program: "suspended")
+    expect suspended.wait_for_exit(1s) is none
+    if is_overdue { move_clock(24h) }
+
+    // A bare `wait` would be for the week after the overdue one.
+    waiter = start_command(if is_overdue { "wait 1" } else { "wait" })
+    expect_to_outlast(waiter, suspended, is_overdue)
   })
 }
 
@@ -193,17 +219,6 @@ test "a week resolves once, whatever is done to the lock as the last plan is fil
     run_all([last_plan])
     plan = if result.exit_code == 0 { "sow flowers c2, pay bob 1" } else { "sow beans c2" }
     expect run_command("account").stdout.contains("ann: {plan}\n")
-  })
-}
-
-test "`wait` can begin while the lock is held" with scenarios {
-  with_one_to_file(() => {
-    suspended = start_command("", program: "suspended")
-    expect suspended.wait_for_exit(1s) is none
-    waiter = start_command("wait")
-    expect suspended.wait_for_exit(1m) == 0 and waiter.wait_for_exit(1s) is none
-    run_all([last_plan])
-    expect waiter.wait_for_exit(1s) == 0
   })
 }
 

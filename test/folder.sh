@@ -34,10 +34,11 @@ ln -sf ../diary lane/.lock
 refuses -f lane join dan
 [ "$(cat diary) $(stat -c %a diary)" = "mine 600" ] || fail "the diary was changed"
 
-# Nor is a file that's been moved to the lock's name opened up to the other players.
+# Nor is a file that's been moved to the lock's name opened up to the other players. It takes a
+# change to show that, since a look doesn't touch the lock.
 rm lane/.lock
 mv diary lane/.lock
-"$PROGRAM" -f lane > out
+"$PROGRAM" -f lane join dan > out
 [ "$(cat lane/.lock) $(stat -c %a lane/.lock)" = "mine 600" ] || fail "the diary was opened up"
 
 # Abandoned drafts don't pile up.
@@ -46,6 +47,8 @@ mv diary lane/.lock
 # The lock comes back if someone tidies it away.
 rm lane/.lock
 "$PROGRAM" -f lane | grep -q cat
+"$PROGRAM" -f lane join eve > out
+[ "$(stat -c %a lane/.lock)" = 666 ] || fail "the lock didn't come back"
 
 # Nobody else is blamed for a folder that has been removed.
 mkdir gone
