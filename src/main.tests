@@ -3,37 +3,14 @@ import server/scenarios {
   CommandResult, HostProcess, check_all_or_nothing, check_concurrent, move_clock, read_file_bytes,
   run_command, start_command, write_file,
 }
+import ./harness {
+  ann_has_filed, as_stranger, fence, fence_all, gave_way, in_rounds_of, lobby, outcome, refusal,
+  replaced, saved_season, started, with_game,
+}
 import ./weather
 
-// Runs a command that has to succeed, and returns what it printed.
-fn fence(arguments: Str) -> Text {
-  result = run_command(arguments)
-  expect result.stderr == "" and result.exit_code == 0
-  result.stdout
-}
-
-fn refusal(exit_code: Int, message: Str) -> CommandResult {
-  CommandResult { exit_code, stderr: "fence: {message}\n" }
-}
-
-fn strangers_main() -> u8 {
-  var process = unix.FakeProcess.new()
-  process.own_user = 1001
-  with Process = take process { main() }
-}
-
-// Runs a command as a user who hasn't joined.
-fn as_stranger(arguments: Str) -> CommandResult { run_command(arguments, program: "stranger") }
-
-fn with_lobby(scene: fn()) {
-  scenarios.run(main, autostart: false, other_programs: _ => strangers_main(), () => {
-    for command in ["new --seed 1", "join ann", "join bob"] { _ = fence(command) }
-    scene()
-  })
-}
-
 test "gardeners join until one of them starts the season" with scenarios {
-  with_lobby(() => {
+  with_game(lobby, () => {
     expect run_command("new") == refusal(4, "this folder already has a season")
     expect run_command("join Ann") == refusal(1, "another gardener has that name")
     expect run_command("join a,b").exit_code == 2
@@ -45,8 +22,7 @@ test "gardeners join until one of them starts the season" with scenarios {
 }
 
 test "the folder comes from the option, or else the variable" with scenarios {
-  scenarios.run(main, autostart: false, () => {
-    _ = fence("new --folder lane")
+  with_game(["new --folder lane"], () => {
     _ = fence("FENCE_FOLDER=lane join ann")
     expect fence("FENCE_FOLDER=elsewhere -f lane").contains("ann")
     expect run_command("").exit_code == 4 and run_command("-f elsewhere").exit_code == 4
@@ -55,40 +31,30 @@ test "the folder comes from the option, or else the variable" with scenarios {
 }
 
 test "a damaged season is reported, and left as it is" (position: u16, flip: u8) with scenarios {
-  with_lobby(() => {
-    var saved = read_file_bytes("season") else panic("the lobby saved a season")
+  with_game(lobby, () => {
+    var saved = saved_season()
     at = Int(position) % saved.size
     if flip == 0 { saved.truncate(at) } else { saved[at] ^= flip }
     write_file("season", saved)
     expect run_command("join cat").exit_code == 4
-    expect read_file_bytes("season") == saved
+    expect saved_season() == saved
   })
 }
 
-// A command gives up, with nothing changed, if the one that holds the lock stays paused.
-const gave_way: List<Text> = ["holding the folder"]
-
 test "gardeners can join while others join or start" with scenarios {
   commands = ["join cat", "join dan", "start"]
-  with_lobby(
-    () => check_concurrent(each(commands), each(commands), reads: ["status"], busy: gave_way)
+  with_game(
+    lobby,
+    () => check_concurrent(each(commands), each(commands), reads: ["status"], busy: gave_way),
   )
 }
 
 test "whatever fails, a gardener has joined or hasn't" with scenarios {
-  with_lobby(() => check_all_or_nothing("join cat", reads: ["status"]))
-}
-
-// Ann has filed for week 1, and Bob hasn't.
-fn with_week_open(scene: fn()) {
-  with_lobby(() => {
-    for command in ["start", "--as ann plan 1 sow beans c2"] { _ = fence(command) }
-    scene()
-  })
+  with_game(lobby, () => check_all_or_nothing("join cat", reads: ["status"]))
 }
 
 test "a plan can be replaced until the last one is filed" with scenarios {
-  with_week_open(() => {
+  with_game(ann_has_filed, () => {
     expect fence("plan 1 Sow tomato a1 hoe b --as ann")
       == "Your sealed plan for week 1: sow tomato a1, hoe b\nWaiting for bob.\n"
     expect fence("--as bob plan 1 rest").starts_with("You filed last. Week 1 was fair.")
@@ -100,7 +66,7 @@ test "a plan can be replaced until the last one is filed" with scenarios {
 }
 
 test "a replacement with a mistake in it leaves the earlier plan standing" with scenarios {
-  with_week_open(() => {
+  with_game(ann_has_filed, () => {
     expect run_command("--as ann plan 1 sow tomato a1, pick b1")
       == refusal(1, "nothing is growing in b1")
     expect run_command("--as ann plan 1 sow tomato a1, hoe d")
@@ -112,7 +78,7 @@ test "a replacement with a mistake in it leaves the earlier plan standing" with 
 }
 
 test "whoever notices the deadline resolves the week, even with a late plan" with scenarios {
-  with_week_open(() => {
+  with_game(ann_has_filed, () => {
     move_clock(24h)
     expect run_command("--as bob plan 1 rest")
       == refusal(3, "late: week 1 has closed, and you had no plan")
@@ -124,14 +90,8 @@ test "whoever notices the deadline resolves the week, even with a late plan" wit
 
 test "a late plan is held against the whole of the one that counted in its own week"
     with scenarios {
-  with_week_open(() => {
-    for command in [
-      "--as bob plan 1 hoe a, pay ann 1",
-      "--as bob plan 2 hoe b",
-      "--as ann plan 2 rest",
-    ] {
-      _ = fence(command)
-    }
+  with_game(ann_has_filed, () => {
+    fence_all(["--as bob plan 1 hoe a, pay ann 1", "--as bob plan 2 hoe b", "--as ann plan 2 rest"])
 
     late = refusal(3, "late: week 1 has closed, and your earlier plan counted: hoe a, pay ann 1")
     for plan in ["hoe a", "pay ann 1", "hoe a, pay ann 2", "hoe b"] {
@@ -145,7 +105,7 @@ test "a late plan is held against the whole of the one that counted in its own w
 }
 
 test "another user can't see or replace a plan" with scenarios {
-  with_week_open(() => {
+  with_game(ann_has_filed, () => {
     not_yours = refusal(1, "that plot belongs to another user")
     expect as_stranger("--as ann") == not_yours and as_stranger("--as ann plan 1 rest") == not_yours
     expect as_stranger("plan 1 rest") == refusal(1, "you have no plot here")
@@ -155,8 +115,7 @@ test "another user can't see or replace a plan" with scenarios {
 }
 
 test "two users each speak for the plot that they joined with" with scenarios {
-  scenarios.run(main, autostart: false, other_programs: _ => strangers_main(), () => {
-    for command in ["new --seed 1", "join ann"] { _ = fence(command) }
+  with_game(["new --seed 1", "join ann"], () => {
     expect as_stranger("join bob").exit_code == 0 and as_stranger("start").exit_code == 0
     expect as_stranger("plan 1 hoe b").stdout
       == "Your sealed plan for week 1: hoe b\nWaiting for ann.\n"
@@ -223,8 +182,7 @@ test "nothing that another user is told depends on what's in an open plan" with 
   // The other user gardens Bob's plot, if there is one. Cat never files, so the week stays open.
   ring = each("ann bob cat", "cat bob ann", "ann cat")
   name = each("", "--as ann")
-  scenarios.run(main, autostart: false, other_programs: _ => strangers_main(), () => {
-    _ = fence("new --seed 1")
+  with_game(["new --seed 1"], () => {
     for gardener in ring.words() {
       program = if gardener == "bob" { "stranger" } else { "main" }
       expect run_command("join {gardener}", program: program).exit_code == 0
@@ -237,7 +195,7 @@ test "nothing that another user is told depends on what's in an open plan" with 
     payments = ring.words().map(payee => "pay {payee} 3").join(", ")
     for plan in ["rest", "sow flowers c2, sow beans a1, water c, hoe b, {payments}"] {
       _ = fence("--as ann plan 2 {plan}")
-      worlds.push(read_file_bytes("season") else panic("the plan was saved"))
+      worlds.push(saved_season())
     }
 
     expect told_by_probes(worlds[0], name) == told_by_probes(worlds[1], name)
@@ -250,21 +208,20 @@ test "nothing that another user is told depends on a plan ahead that hasn't coun
   // too.
   filing = each("status", "plan 2 hoe a")
   name = each("", "--as ann")
-  scenarios.run(main, autostart: false, other_programs: _ => strangers_main(), () => {
-    for command in ["new --seed 1", "join ann"] { _ = fence(command) }
+  with_game(["new --seed 1", "join ann"], () => {
     expect as_stranger("join bob").exit_code == 0
-    for command in ["start", "plan 1 rest"] { _ = fence(command) }
+    fence_all(["start", "plan 1 rest"])
 
     var worlds = List<List<u8>>()
-    worlds.push(read_file_bytes("season") else panic("the plan was saved"))
+    worlds.push(saved_season())
     _ = fence("ahead 1-12 sow flowers c2, pick a1, pay bob 3")
-    worlds.push(read_file_bytes("season") else panic("the plan ahead was saved"))
+    worlds.push(saved_season())
 
     move_clock(24h + 30s)  // This keeps the time left, in minutes, the same for every probe.
     told = worlds.map(saved => {
       write_file("season", saved)
       _ = fence(filing)
-      told_by_probes(read_file_bytes("season") else panic("week 1 was saved"), name)
+      told_by_probes(saved_season(), name)
     })
 
     expect told[0] == told[1]
@@ -272,7 +229,7 @@ test "nothing that another user is told depends on a plan ahead that hasn't coun
 }
 
 test "someone who waits hears nothing of a plan ahead" with scenarios {
-  with_week_open(() => {
+  with_game(ann_has_filed, () => {
     waiter = start_command("--as ann wait")
     expect waiter.wait_for_exit(1s) is none
     _ = fence("--as bob ahead 1-2 hoe a")
@@ -283,14 +240,14 @@ test "someone who waits hears nothing of a plan ahead" with scenarios {
 fn first_word(text: Str) -> Text { text.trim().cut(' ').0 }
 
 test "every command is probed for a leak" with scenarios {
-  scenarios.run(main, autostart: false, () => {
+  with_game([], () => {
     listed = fence("--help").lines().filter(line => line.starts_with("  ") and line[2].is_letter())
     expect Set.of(listed.map(first_word)) == Set.of(probes.map(first_word))
   })
 }
 
 test "every command that uses the folder refuses a sticky one" with scenarios {
-  with_week_open(() => {
+  with_game(ann_has_filed, () => {
     file_details.chmod(".", 0o1777)
     command = start_command("--as ann {each(probes.filter(probe => probe != "rules"))}")
     expect command.wait_for_exit(1s) == 4 and command.stderr().contains("sticky")
@@ -298,8 +255,7 @@ test "every command that uses the folder refuses a sticky one" with scenarios {
 }
 
 test "the account tells each gardener what their neighbor did to them" with scenarios {
-  with_lobby(() => {
-    _ = fence("start")
+  with_game(started, () => {
     expect run_command("account").exit_code == 1
     _ = fence("--as ann plan 1 sow beans c1, sow flowers c3, sow lettuce b1")
     _ = fence("--as bob plan 1 sow tomato a1, sow pumpkin a2")
@@ -330,7 +286,7 @@ test "the account tells each gardener what their neighbor did to them" with scen
 }
 
 test "a week's account and its map read the same for the rest of the season" with scenarios {
-  with_week_open(() => {
+  with_game(ann_has_filed, () => {
     var accounts = List<Text>()
     for week in 1..=12 {
       _ = fence("--as bob say Week {week}")
@@ -349,7 +305,7 @@ test "a week's account and its map read the same for the rest of the season" wit
 }
 
 test "the forecast is the weather that comes" with scenarios {
-  with_week_open(() => {
+  with_game(ann_has_filed, () => {
     var forecast = "fair", seen = Set<Text>()
     for week in 1..=12 {
       outlook = fence("")
@@ -371,7 +327,7 @@ test "the forecast is the weather that comes" with scenarios {
 }
 
 test "the deadline that's shown is the one that counts" with scenarios {
-  with_week_open(() => {
+  with_game(ann_has_filed, () => {
     move_clock(90m)
     expect fence("").contains("or at 2027-03-02 09:00 UTC (in 22h 29m).")
     move_clock(22h + 29m)
@@ -382,7 +338,7 @@ test "the deadline that's shown is the one that counts" with scenarios {
 }
 
 test "the season ends with the show" with scenarios {
-  with_week_open(() => {
+  with_game(ann_has_filed, () => {
     _ = fence("--as bob plan 1 sow pumpkin b1")
     move_clock(11 * 24h)
     expect fence("").lines().last_items(5) == [
@@ -397,8 +353,7 @@ test "the season ends with the show" with scenarios {
 }
 
 test "a pumpkin that has a neighbor's flowers all season wins a rosette" with scenarios {
-  with_lobby(() => {
-    _ = fence("start")
+  with_game(started, () => {
     for week in 1..=12 {
       (anns, bobs) = match week {
         1 => ("sow pumpkin c2, sow flowers c1", "sow flowers a2")
@@ -421,7 +376,7 @@ test "a pumpkin that has a neighbor's flowers all season wins a rosette" with sc
 }
 
 test "what's said over the fence is shown that week, and then in its account" with scenarios {
-  with_week_open(() => {
+  with_game(ann_has_filed, () => {
     talk = "Said over the fence in week 1:\n  ann: 3 coins for flowers?\n  bob: Deal\n"
     _ = fence("--as ann say 3 coins for flowers?")
     expect fence("--as bob say Deal") == talk and fence("").ends_with(talk)
@@ -435,7 +390,7 @@ test "what's said over the fence is shown that week, and then in its account" wi
 
 test "someone who waits hears the talk, and gets the account when the last plan is filed"
     with scenarios {
-  with_week_open(() => {
+  with_game(ann_has_filed, () => {
     waiter = start_command("--as ann wait")
     expect waiter.wait_for_exit(1s) is none
     _ = fence("--as bob say Nearly done")
@@ -447,13 +402,9 @@ test "someone who waits hears the talk, and gets the account when the last plan 
   })
 }
 
-const replaced = "fence: another season has taken this one's place\n"
-
 test "`wait` prints nothing of a season that's moved into its place" with scenarios {
-  with_week_open(() => {
-    for command in ["new --seed 9", "join cat", "join dan", "start", "--as cat say Hello"] {
-      _ = fence("-f other {command}")
-    }
+  with_game(ann_has_filed, () => {
+    fence_all(["new --seed 9", "join cat", "join dan", "start", "--as cat say Hello"], "other")
 
     for name in ["cat", "dan"] { _ = fence("-f other --as {name} plan 1 rest") }
     waiter = start_command("wait 1")
@@ -464,8 +415,7 @@ test "`wait` prints nothing of a season that's moved into its place" with scenar
 }
 
 test "`wait` ends if an older copy is put back, and later commands go by that" with scenarios {
-  with_lobby(() => {
-    _ = fence("start")
+  with_game(started, () => {
     io.copy_file("season", "backup")
     for name in ["ann", "bob"] { _ = fence("--as {name} plan 1 rest") }
     waiter = start_command("wait 2")
@@ -476,8 +426,7 @@ test "`wait` ends if an older copy is put back, and later commands go by that" w
 }
 
 test "those who wait see the season start, and resolve the week at its deadline" with scenarios {
-  scenarios.run(main, autostart: false, () => {
-    for command in ["new --round 100s", "join ann", "join bob"] { _ = fence(command) }
+  with_game(["new --round 100s", "join ann", "join bob"], () => {
     early = start_command("wait")
     expect early.wait_for_exit(1s) is none
     _ = fence("start")
@@ -491,7 +440,7 @@ test "those who wait see the season start, and resolve the week at its deadline"
 }
 
 test "the rules need no season, and their sample plans can be filed" with scenarios {
-  with_lobby(() => {
+  with_game(lobby, () => {
     lines = fence("-f nowhere rules").lines().map(line => Text(line.trim()))
     samples = lines.filter(line => line.starts_with("fence plan 1 ") or line.starts_with("pay "))
     expect samples.size == 4
@@ -504,7 +453,7 @@ test "the rules need no season, and their sample plans can be filed" with scenar
 }
 
 test "a last plan from a clock that's far behind doesn't end the season" with scenarios {
-  with_week_open(() => {
+  with_game(ann_has_filed, () => {
     move_clock(-30 * 24h)
     _ = fence("--as bob plan 1 rest")
     move_clock(30 * 24h)
@@ -514,7 +463,7 @@ test "a last plan from a clock that's far behind doesn't end the season" with sc
 
 test "someone who can't write to the folder may look, unless a week is waiting to be resolved"
     with scenarios {
-  with_week_open(() => {
+  with_game(ann_has_filed, () => {
     file_details.chmod(".", 0o555)
     expect fence("").contains("Week 1 of 12")
     move_clock(24h)
@@ -523,8 +472,7 @@ test "someone who can't write to the folder may look, unless a week is waiting t
 }
 
 test "a player who can't write to the lock can play" with scenarios {
-  with_lobby(() => {
-    _ = fence("start")
+  with_game(started, () => {
     file_details.chmod(".lock", 0o444)
     _ = fence("--as ann plan 1 rest")
     expect fence("--as bob plan 1 rest").starts_with("You filed last. Week 1 was fair.")
@@ -532,7 +480,7 @@ test "a player who can't write to the lock can play" with scenarios {
 }
 
 test "a player who can't even read the lock is told to delete it" with scenarios {
-  with_week_open(() => {
+  with_game(ann_has_filed, () => {
     file_details.chmod(".lock", 0o000)
     expect run_command("--as bob plan 1 rest")
       == refusal(4, "access to the file `.lock` is denied: deleting `.lock` cures that")
@@ -542,11 +490,10 @@ test "a player who can't even read the lock is told to delete it" with scenarios
 }
 
 test "a season that's kept read-only can be read, with its lock or without" with scenarios {
-  with_lobby(() => {
-    for command in ["start", "--as ann plan 1 rest", "--as bob plan 1 rest"] { _ = fence(command) }
+  with_game(started + ["--as ann plan 1 rest", "--as bob plan 1 rest"], () => {
     looks = ["account 1", "status", "--as ann try sow beans c1"]
     answers = looks.map(look => fence(look))
-    saved = read_file_bytes("season")
+    saved = saved_season()
 
     if each(false, true) { io.remove(".lock") } else { file_details.chmod(".lock", 0o444) }
     file_details.chmod("season", 0o444)
@@ -555,16 +502,12 @@ test "a season that's kept read-only can be read, with its lock or without" with
 
     expect looks.map(look => fence(look)) == answers
     expect run_command("--as ann plan 2 rest").exit_code == 4
-    expect read_file_bytes("season") == saved and io.list_names(".") == names
+    expect saved_season() == saved and io.list_names(".") == names
   })
 }
 
 test "an onlooker's `wait` outlasts the deadline, until a player resolves the week" with scenarios {
-  scenarios.run(main, autostart: false, () => {
-    for command in ["new --seed 1 --round 3s", "join ann", "join bob", "start"] {
-      _ = fence(command)
-    }
-
+  with_game(in_rounds_of(3s, started), () => {
     file_details.chmod(".", 0o555)
     waiter = start_command("wait 1")
     expect waiter.wait_for_exit(4s) is none
@@ -588,14 +531,9 @@ fn only_looks(probe: Str) -> Bool {
   probe == "ahead" or first_word(probe) is "status" | "account" | "wait" | "try" | "rules"
 }
 
-// The exit code is none if it's still waiting.
-fn outcome(command: HostProcess) -> (Int?, Text, Text) {
-  (command.wait_for_exit(1s), command.stdout(), command.stderr())
-}
-
 test "an onlooker sees all that a player does, and changes nothing" with scenarios {
   (lock, probe, weeks_closed) = (each(lock_modes), each(probes), each(none, some(1), some(12)))
-  with_lobby(() => {
+  with_game(lobby, () => {
     _ = fence("--as ann ahead 3 hoe a")
     if weeks_closed is some(weeks) {
       _ = fence("start")
@@ -605,28 +543,28 @@ test "an onlooker sees all that a player does, and changes nothing" with scenari
 
     set_lock(lock)
     file_details.chmod(".", 0o555)
-    (saved, names) = (read_file_bytes("season"), io.list_names("."))
+    (saved, names) = (saved_season(), io.list_names("."))
     onlookers = outcome(start_command("--as ann {probe}"))
-    expect read_file_bytes("season") == saved and io.list_names(".") == names
+    expect saved_season() == saved and io.list_names(".") == names
 
     file_details.chmod(".", 0o755)
     io.remove(".lock")
     players = outcome(start_command("--as ann {probe}"))
     if only_looks(probe) { expect onlookers == players }
-    if read_file_bytes("season") != saved { expect onlookers.0 == 4 and onlookers.1 == "" }
+    if saved_season() != saved { expect onlookers.0 == 4 and onlookers.1 == "" }
   })
 }
 
 test "a player is answered alike whatever the lock's mode, or told to delete it" with scenarios {
   (lock, probe, elapsed) = (each(lock_modes), each(probes), each(30s, 24h + 30s))
-  with_week_open(() => {
+  with_game(ann_has_filed, () => {
     move_clock(elapsed)
-    saved = read_file_bytes("season") else panic("the season was saved")
+    saved = saved_season()
     ends = [some(0o666), lock].map(mode => {
       write_file("season", saved)
       set_lock(mode)
       command = start_command("--as ann {probe}")
-      ended = (outcome(command), read_file_bytes("season"))
+      ended = (outcome(command), saved_season())
       if command.exit_code() is none { command.signal(:kill) }
       ended
     })
@@ -642,7 +580,7 @@ test "a player is answered alike whatever the lock's mode, or told to delete it"
 
 test "while a week is overdue, an onlooker is told so, or waits as a player would" with scenarios {
   (lock, probe) = (each(lock_modes), each(probes.filter(probe => probe is not "new" | "rules")))
-  with_week_open(() => {
+  with_game(ann_has_filed, () => {
     move_clock(24h + 30s)
     set_lock(lock)
     file_details.chmod(".", 0o555)
@@ -658,16 +596,14 @@ test "while a week is overdue, an onlooker is told so, or waits as a player woul
     io.remove(".lock")
     player = start_command("--as ann {probe}")
     expect outcome(player) == outcome(onlooker)
-    for command in ["--as bob say Hello", "--as ann plan 2 rest", "--as bob plan 2 rest"] {
-      _ = fence(command)
-    }
+    fence_all(["--as bob say Hello", "--as ann plan 2 rest", "--as bob plan 2 rest"])
 
     expect outcome(player) == outcome(onlooker) and onlooker.exit_code() == 0
   })
 }
 
 test "`new` doesn't print the seed, whether it's drawn or chosen" with scenarios {
-  scenarios.run(main, autostart: false, () => {
+  with_game([], () => {
     expect fence(each("new", "new --seed 469853")).lines() == [
       "The allotments are open. Take a plot with `fence join NAME`.",
       "To let other users play, give them write permission on the folder.",
@@ -680,7 +616,7 @@ fn replay_line(seed: Int) -> Text {
 }
 
 test "the seed follows the show's table, once week 12 has resolved" with scenarios {
-  with_lobby(() => {
+  with_game(lobby, () => {
     var told = fence("start")
     for week in 1..=11 {
       for command in ["--as ann plan {week} rest", "--as bob plan {week} rest", "wait {week}", ""] {
@@ -715,14 +651,14 @@ fn look_alikes(first: Int) -> (Int, Int) {
 // Lists all that the user who begins a season is told, and could ask, until week 2 is open.
 fn told_to_founder(seed: Int) -> List<CommandResult> {
   var told = List<CommandResult>()
-  scenarios.run(main, autostart: false, () => {
+  with_game([], () => {
     for command in ["new --seed {seed}", "join ann", "join bob", "join cat"] {
       told.push(run_command(command))
     }
 
     for command in ["status", "start", "status"] {
       told.push(run_command(command))
-      saved = read_file_bytes("season") else panic("the season was saved")
+      saved = saved_season()
       told.append(told_by_probes(saved, "--as ann", "main"))
       write_file("season", saved)
       move_clock(24h)
@@ -741,59 +677,50 @@ test "whoever begins a season is told nothing of its future but the forecast" (f
 }
 
 test "no command prints the seed in any week before the show" with scenarios {
-  scenarios.run(main, autostart: false, () => {
+  with_game([], () => {
     var told =
       ["new --seed 469853", "join ann", "join bob", "start"].map(command => run_command(command))
     move_clock(each(0..12) * 24h)
-    saved = read_file_bytes("season") else panic("the season was saved")
+    saved = saved_season()
     told.append(told_by_probes(saved, "--as ann", "main"))
     expect told.all(result => not (result.stdout + result.stderr).contains("469853"))
   })
 }
 
-test "the show's last line does replay the season" with scenarios {
-  scenarios.run(main, autostart: false, () => {
-    var begin = Text(each("new", "new --seed -5")), seasons = List<Text>()
-    for folder in ["first", "again"] {
-      for command in [begin, "join ann", "join bob", "start"] { _ = fence("-f {folder} {command}") }
-      move_clock(12 * 24h)
-      seasons.push(List.filled_by(12, at => fence("-f {folder} account {at + 1}")).join(""))
-      begin = fence("-f {folder}").cut_text("`fence ").1?.trim_suffix("`.\n") else ""
-    }
+// Returns all the accounts of a season in which nobody files, and the command that its show gives
+// for replaying it.
+fn idle_season(folder: Str, begin: Str) -> (Text, Text) {
+  fence_all([Text(begin), "join ann", "join bob", "start"], folder)
+  move_clock(12 * 24h)
+  accounts = List.filled_by(12, at => fence("-f {folder} account {at + 1}")).join("")
+  show = fence("-f {folder}")
+  (accounts, show.cut_text("`fence ").1?.trim_suffix("`.\n") else panic("it says how to replay"))
+}
 
-    expect seasons[0] == seasons[1]
-  })
+// Plays a season, and then replays it as its show says to. Returns the seed that the show printed.
+fn replayed_seed(folder: Str, begin: Str) -> Int {
+  (accounts, replay) = idle_season(folder, begin)
+  expect idle_season("{folder}-again", replay) == (accounts, replay)
+  replay.strip_prefix("new --seed ")?.to_int() else panic("it prints a seed")
+}
+
+test "the show's last line does replay the season" with scenarios {
+  with_game([], () => { expect replayed_seed("lane", "new --seed -5") == -5 })
 }
 
 // The first number of 18 digits.
 const long_seed = 100_000_000_000_000_000
 
 test "drawn seeds are too many to try, and each replays its season" with scenarios {
-  scenarios.run(main, autostart: false, () => {
+  with_game([], () => {
     var seeds = Set<Int>()
-    for lane in 0..20 {
-      (accounts, seed) = idle_season("drawn{lane}", "new")
-      expect idle_season("again{lane}", "new --seed {seed}") == (accounts, seed)
-      seeds.add(seed)
-    }
-
+    for lane in 0..20 { seeds.add(replayed_seed("lane{lane}", "new")) }
     expect seeds.size == 20 and seeds.any(seed => seed >= long_seed)
   })
 }
 
-// Returns all the accounts of a season in which nobody files, and the seed that its show prints.
-fn idle_season(folder: Str, begin: Str) -> (Text, Int) {
-  for command in [begin, "join ann", "join bob", "start"] { _ = fence("-f {folder} {command}") }
-  move_clock(12 * 24h)
-  accounts = List.filled_by(12, at => fence("-f {folder} account {at + 1}")).join("")
-  show = fence("-f {folder}")
-  seed = show.cut_text("--seed ").1?.trim_suffix("`.\n").to_int() else panic("it prints a seed")
-  (accounts, seed)
-}
-
 test "a name may have combining marks" with scenarios {
-  scenarios.run(main, autostart: false, () => {
-    _ = fence("new")
+  with_game(["new"], () => {
     for name in ["राम", "น้ำ", "Zoe\u{308}", "தமிழ்"] {
       expect fence("join {name}")
         == "{name} has a plot. When everyone has one, run `fence start`.\n"
@@ -813,9 +740,8 @@ test "a name may have combining marks" with scenarios {
 }
 
 test "an accent can be typed either way, and a name is shown as it was joined" with scenarios {
-  scenarios.run(main, autostart: false, () => {
-    (joined, typed) = each(("Zo\u{eb}", "Zoe\u{308}"), ("Zoe\u{308}", "Zo\u{eb}"))
-    for command in ["new --seed 1", "join राम", "join {joined}", "start"] { _ = fence(command) }
+  (joined, typed) = each(("Zo\u{eb}", "Zoe\u{308}"), ("Zoe\u{308}", "Zo\u{eb}"))
+  with_game(["new --seed 1", "join राम", "join {joined}", "start"], () => {
     _ = fence("--as राम plan 1 pay {typed} 3")
     account = fence("--as {typed} plan 1 rest")
     expect account.contains("  paid {joined} 3 coins\n  ended the week with 7 coins\n")
@@ -828,8 +754,7 @@ test "an accent can be typed either way, and a name is shown as it was joined" w
 // The map and the show's table, after a season in which nobody files.
 fn last_page(name: Str) -> Text {
   var page = ""
-  scenarios.run(main, autostart: false, () => {
-    for command in ["new --seed 1", "join {name}", "join bob", "start"] { _ = fence(command) }
+  with_game(["new --seed 1", "join {name}", "join bob", "start"], () => {
     move_clock(12 * 24h)
     page = fence("")
   })
@@ -848,8 +773,7 @@ test "a name that's too long for the map keeps its letters' marks" with scenario
 }
 
 test "the show sells every ripe crop" with scenarios {
-  with_lobby(() => {
-    _ = fence("start")
+  with_game(started, () => {
     for week in 1..=12 {
       plan = match week {
         9 => "hoe a, hoe b, hoe c"
@@ -877,7 +801,7 @@ fn listed(weeks: [Int], plan: Str) -> Text {
 const no_plans_ahead = "You have no plans ahead.\n"
 
 test "plans ahead can be left, replaced and removed, even before the start" with scenarios {
-  with_lobby(() => {
+  with_game(lobby, () => {
     long = "pick b1, sow lettuce b1, water b, hoe a, hoe b, pay bob 20 if flowers c2"
     words = "pay BOB 20 if flowers c2, pick b1 sow lettuce b1, water b, hoe a, hoe b"
     expect fence("--as ann ahead 2-4 {words}") == listed([2, 3, 4], long)
@@ -898,7 +822,7 @@ test "plans ahead can be left, replaced and removed, even before the start" with
 }
 
 test "an `ahead` with mistyped weeks or words changes nothing" with scenarios {
-  with_lobby(() => {
+  with_game(lobby, () => {
     left = fence("--as ann ahead 5-5 hoe a")
     for weeks in ["0", "13", "0-5", "5-13", "7-5", "5-", "-5", "5-6-7", "5--7", "5-+7", "5,7", ""] {
       refused = run_command("--as ann ahead {weeks} rest")
@@ -914,7 +838,7 @@ test "an `ahead` with mistyped weeks or words changes nothing" with scenarios {
 }
 
 test "only its own user lists or changes a plot's plans ahead" with scenarios {
-  with_lobby(() => {
+  with_game(lobby, () => {
     left = fence("--as ann ahead 1 hoe a")
     for command in ["ahead", "ahead 1 rest"] {
       expect as_stranger(command) == refusal(1, "you have no plot here")
@@ -927,7 +851,7 @@ test "only its own user lists or changes a plot's plans ahead" with scenarios {
 }
 
 test "an `ahead` whose first week has closed is late, whatever it says" with scenarios {
-  with_week_open(() => {
+  with_game(ann_has_filed, () => {
     _ = fence("--as ann ahead 1-2 hoe b")
     move_clock(24h)
     for words in ["hoe a", "sow beans c2", "rest", "hoe d", "hoe a ".repeat(9)] {
@@ -945,16 +869,8 @@ test "an `ahead` whose first week has closed is late, whatever it says" with sce
   })
 }
 
-// Week 1 has just opened for an hour. The first weeks are fair, wet and wet.
-fn with_hourly_weeks(scene: fn()) {
-  scenarios.run(main, autostart: false, () => {
-    for command in ["new --seed 1 --round 1h", "join ann", "join bob", "start"] {
-      _ = fence(command)
-    }
-
-    scene()
-  })
-}
+// Week 1 has just opened for an hour.
+const hourly_weeks = in_rounds_of(1h, started)
 
 // A gardener's heading in a week's account, and the lines directly under it on what was skipped.
 fn heading(week: Int, name: Str) -> List<Text> {
@@ -972,7 +888,7 @@ fn heading(week: Int, name: Str) -> List<Text> {
 
 test "a plan ahead is fitted to each of its weeks, whenever anyone looks" with scenarios {
   is_watched = each(false, true)
-  with_hourly_weeks(() => {
+  with_game(hourly_weeks, () => {
     _ = fence("--as ann ahead 1-3 pick b1, sow lettuce b1, water b, hoe c")
     for _ in 0..4 {
       move_clock(1h)
@@ -1000,7 +916,7 @@ test "a plan ahead is fitted to each of its weeks, whenever anyone looks" with s
 }
 
 test "the week waits for a gardener who planned ahead, and skips what doesn't fit" with scenarios {
-  with_hourly_weeks(() => {
+  with_game(hourly_weeks, () => {
     jobs = "sow beans a1, sow tomato a1, sow tomato a2, sow tomato a3, sow lettuce b1, pull c1"
     _ = fence("--as ann ahead 1 {jobs}, pay bob 6 if flowers c2, pay bob 5, pay bob 4")
     expect fence("--as bob plan 1 rest") == "Your sealed plan for week 1: rest\nWaiting for ann.\n"
@@ -1020,7 +936,7 @@ test "the week waits for a gardener who planned ahead, and skips what doesn't fi
 test "a filed plan wins whichever came first, and however the week closes" with scenarios {
   var commands = ["plan 1 rest", "ahead 1-2 sow beans a1"]
   if each(false, true) { commands.reverse() }
-  with_hourly_weeks(() => {
+  with_game(hourly_weeks, () => {
     for command in commands { _ = fence("--as ann {command}") }
     if each(false, true) {
       expect not fence("--as bob plan 1 rest").contains("beans")
@@ -1035,10 +951,8 @@ test "a filed plan wins whichever came first, and however the week closes" with 
 }
 
 test "a plan ahead from before the start counts, even if nothing is left of it" with scenarios {
-  with_lobby(() => {
-    for command in ["--as bob ahead 1 pick a1, pay ann 11 unless beans a1", "join cat", "start"] {
-      _ = fence(command)
-    }
+  with_game(lobby, () => {
+    fence_all(["--as bob ahead 1 pick a1, pay ann 11 unless beans a1", "join cat", "start"])
 
     move_clock(24h)
     expect heading(1, "bob") == [
@@ -1051,7 +965,7 @@ test "a plan ahead from before the start counts, even if nothing is left of it" 
 }
 
 test "the overview shows the open week's plan ahead until its gardener files" with scenarios {
-  with_hourly_weeks(() => {
+  with_game(hourly_weeks, () => {
     notice = "\nYou haven't filed, so your plan ahead will count at the deadline: "
     _ = fence("--as ann plan 1 rest")
     expect fence("--as ann ahead 1-2 sow beans a1") == listed([1, 2], "sow beans a1")
@@ -1069,7 +983,7 @@ test "the overview shows the open week's plan ahead until its gardener files" wi
 }
 
 test "a late command is told what was left of the plan ahead" with scenarios {
-  with_hourly_weeks(() => {
+  with_game(hourly_weeks, () => {
     _ = fence("--as ann ahead 1-2 sow lettuce b1, hoe a")
     _ = fence("--as bob ahead 1 hoe a")
     move_clock(1h)
@@ -1093,7 +1007,7 @@ test "a late command is told what was left of the plan ahead" with scenarios {
 }
 
 test "the rules' sample plan ahead can be left, and they give every reason to skip" with scenarios {
-  with_lobby(() => {
+  with_game(lobby, () => {
     text = fence("rules")
     sample = text.lines().first_where(line => line.starts_with("    fence ahead ")) else ""
     expect fence("--as ann {sample.trim_prefix("    fence ")}").lines().size == 3
@@ -1102,7 +1016,7 @@ test "the rules' sample plan ahead can be left, and they give every reason to sk
 }
 
 test "a plan can be tried before the start" with scenarios {
-  with_lobby(() => {
+  with_game(lobby, () => {
     plan = "sow beans c1, sow flowers c3, sow lettuce b1, sow pumpkin a2, pay bob 3"
     expect fence("--as ann try {plan}").lines() == [
       "Trying week 1: {plan}",
@@ -1125,8 +1039,7 @@ test "a plan can be tried before the start" with scenarios {
 
 test "the first gardener to join can try a plan, and is told it as the account would be"
     with scenarios {
-  scenarios.run(main, autostart: false, () => {
-    _ = fence("new --seed 1")
+  with_game(["new --seed 1"], () => {
     expect run_command("try rest") == refusal(1, "you have no plot here")
     _ = fence("join ann")
     expect fence("try PAY Ann 2 Sow beans c1 rest sow tomato a1").lines() == [
@@ -1153,7 +1066,7 @@ test "`try` refuses what `plan` does, in the same words" with scenarios {
     (",", 2, "the plan ends there"),
   )
 
-  with_lobby(() => {
+  with_game(lobby, () => {
     refused = run_command("--as ann try {words}")
     expect refused.exit_code == u8(exit_code) and refused.stdout == ""
     expect refused.stderr.contains(reason)
@@ -1169,14 +1082,14 @@ test "`try` refuses what `plan` does, in the same words" with scenarios {
 }
 
 test "`try` needs words, and takes no week" with scenarios {
-  with_week_open(() => {
+  with_game(ann_has_filed, () => {
     refused = run_command("--as ann try {each("", "1 rest")}")
     expect refused.exit_code == 2 and refused.stdout == ""
   })
 }
 
 test "a try shows the shade, pollen and weeds of the open week" with scenarios {
-  with_hourly_weeks(() => {
+  with_game(hourly_weeks, () => {
     _ = fence("--as ann plan 1 sow beans b1, sow lettuce a1, sow tomato c1, sow pumpkin a2")
     _ = fence("--as bob plan 1 sow flowers c2")
     expect fence("--as ann try rest").lines() == [
@@ -1202,24 +1115,22 @@ test "a try shows the shade, pollen and weeds of the open week" with scenarios {
 }
 
 test "a plan is tried in place of one that's filed or left ahead, and those stay" with scenarios {
-  with_hourly_weeks(() => {
-    for command in ["--as ann plan 1 sow beans a1", "--as bob ahead 1-2 sow beans a1"] {
-      _ = fence(command)
-    }
+  with_game(hourly_weeks, () => {
+    fence_all(["--as ann plan 1 sow beans a1", "--as bob ahead 1-2 sow beans a1"])
 
     // If Bob's try were filing, it would close the week.
-    saved = read_file_bytes("season")
+    saved = saved_season()
     for name in ["ann", "bob"] {
       expect fence("--as {name} try sow tomato a1").contains("\n  a1 tomato: +4, now 4\n")
     }
 
-    expect read_file_bytes("season") == saved
+    expect saved_season() == saved
     expect fence("--as ann").ends_with("Your sealed plan for week 1: sow beans a1\n")
   })
 }
 
 test "a try first closes each week that's overdue, until the season is over" with scenarios {
-  with_hourly_weeks(() => {
+  with_game(hourly_weeks, () => {
     move_clock(90m)
     expect fence("--as ann try rest").starts_with("Trying week 2: rest\n")
 
@@ -1239,7 +1150,7 @@ test "a try first closes each week that's overdue, until the season is over" wit
 }
 
 test "the rules' sample try works" with scenarios {
-  with_lobby(() => {
+  with_game(lobby, () => {
     sample = fence("rules").lines().first_where(line => line.starts_with("    fence try ")) else ""
     expect fence("--as ann {sample.trim_prefix("    fence ")}").lines() == [
       "Trying week 1: sow tomato c1, pay bob 3",

@@ -10,7 +10,7 @@ import server/scenarios { move_clock, read_file_bytes, run_command, write_file }
 import ./ahead { Skip }
 import ./garden { Bed, Crop, Plant, Plot, Reach, Weeds }
 import ./growth { Conditions }
-import ./main
+import ./harness { fence, fence_all, saved_season, with_game }
 import ./plans { Plan }
 import ./roster { Gardener }
 import ./samples
@@ -26,15 +26,10 @@ table Rules | skies: Str     | growth: Str    | seasons: Str   | show: Str      
 
 fn fingerprint(record: [u8]) -> Text { codec.hex(sha256.sha256(record)[..6]) }
 
-fn saved_season() -> List<u8> { read_file_bytes("season") else panic("a season was saved") }
-
 // The rules that a new season is marked with.
 fn current_rules() -> Rules {
   var header = ""
-  scenarios.run(main.main, autostart: false, () => {
-    expect run_command("new").exit_code == 0
-    header = saved_season().cut('\n').0.utf8_lossy()
-  })
+  with_game(["new"], () => { header = saved_season().cut('\n').0.utf8_lossy() })
 
   number = header.trim_prefix("over the garden fence, rules ")
   Rules.from_name("rules_{number}") else panic("rules {number} have no fingerprint yet")
@@ -178,7 +173,7 @@ const old_commands: List<Text> = [
 // Lists what the gardeners are told as they play on from the season that `begin` leaves.
 fn rest_of_season(begin: fn()) -> List<Text> {
   var told = List<Text>()
-  scenarios.run(main.main, autostart: false, () => {
+  with_game([], () => {
     begin()
     for command in [
       "account 1",
@@ -186,9 +181,7 @@ fn rest_of_season(begin: fn()) -> List<Text> {
       "--as ann plan 2 sow tomato a2",
       "--as ann plan 3 pick b1",
     ] {
-      result = run_command(command)
-      expect result.exit_code == 0
-      told.append(result.stdout.lines().map(line => Text(line.cut_text("(in ").0)))
+      told.append(fence(command).lines().map(line => Text(line.cut_text("(in ").0)))
     }
 
     move_clock(12 * 24h)
@@ -199,14 +192,13 @@ fn rest_of_season(begin: fn()) -> List<Text> {
 }
 
 test "a season that was begun under rules 1 carries on, and takes plans ahead" with scenarios {
-  expect rest_of_season(() => write_file("season", old_season)) == rest_of_season(() => {
-    for command in old_commands { expect run_command(command).exit_code == 0 }
-  })
+  expect rest_of_season(() => write_file("season", old_season))
+    == rest_of_season(() => fence_all(old_commands))
 }
 
 test "a look leaves an old season as it is, and any change marks it with today's rules"
     with scenarios {
-  scenarios.run(main.main, autostart: false, () => {
+  with_game([], () => {
     write_file("season", old_season)
     expect run_command("").exit_code == 0 and saved_season() == old_season
     expect run_command("--as ann say Hello").exit_code == 0
@@ -215,8 +207,7 @@ test "a look leaves an old season as it is, and any change marks it with today's
 }
 
 test "a season whose rules number was changed is refused" with scenarios {
-  scenarios.run(main.main, autostart: false, () => {
-    expect run_command("new").exit_code == 0
+  with_game(["new"], () => {
     var saved = each(saved_season(), copy old_season)
     at = saved.find_or_end('\n') - 1
     number: u8 = each('0', '1', '2', '3')

@@ -10,38 +10,21 @@ import server/scenarios {
   HostProcess, check_all_or_nothing, check_concurrent, move_clock, power_loss, remove_file,
   run_command, set_disk_fault, start_command, write_file,
 }
+import ./harness {
+  fence_all, gave_way, in_rounds_of, interrupt, last_plan, one_to_file, replaced, replacement,
+  started, with_game,
+}
 import ./main
 
-fn run_all(commands: [Str]) {
-  for command in commands { expect run_command(command).exit_code == 0 }
-}
-
-// Only Cat has yet to file for week 1.
-fn leave_one_to_file() {
-  run_all(["new --seed 1", "join ann", "join bob", "join cat", "start"])
-  run_all(["--as ann plan 1 sow beans c2", "--as bob plan 1 sow tomato a2, pay ann 3"])
-}
-
-fn with_one_to_file(scene: fn()) {
-  scenarios.run(main.main, autostart: false, other_programs: _ => suspended_player(), () => {
-    leave_one_to_file()
-    scene()
-  })
-}
-
-const replacement = "--as ann plan 1 sow flowers c2, pay bob 1"
-const last_plan = "--as cat plan 1 sow pumpkin a1"
-const gave_way: List<Text> = ["holding the folder"]
-
 test "whatever fails, the last plan resolves the week or isn't filed" with scenarios {
-  with_one_to_file(() => check_all_or_nothing(last_plan, reads: ["account 1", "account 2"]))
+  with_game(one_to_file, () => check_all_or_nothing(last_plan, reads: ["account 1", "account 2"]))
 }
 
 test "whatever fails, a replacement counts whole or not at all" with scenarios {
-  with_one_to_file(() => {
+  with_game(one_to_file, () => {
     result = simulate(except: [:clock_jump], () => run_command(replacement))
     power_loss()
-    run_all([last_plan])
+    fence_all([last_plan])
 
     account = run_command("account").stdout
     expect account.contains("ann: sow flowers c2, pay bob 1\n")
@@ -50,7 +33,7 @@ test "whatever fails, a replacement counts whole or not at all" with scenarios {
 }
 
 test "a week that anyone has seen resolved stays so, after a crash and a power cut" with scenarios {
-  with_one_to_file(() => {
+  with_game(one_to_file, () => {
     _ = simulate(except: [:clock_jump], () => run_command(last_plan))
     seen = run_command("account 1")
     power_loss()
@@ -59,22 +42,15 @@ test "a week that anyone has seen resolved stays so, after a crash and a power c
 }
 
 test "an onlooker is never shown a week that a power cut could undo" with scenarios {
-  with_one_to_file(() => {
-    operation = each(1..=50)
-    (_, seen) = sim.pause_at_file_operation(
-      operation,
-      1h,
-      () => run_command(last_plan),
-      _ => {
-        remove_file(lock_name)
-        file_details.chmod(".", 0o555)
-        account = run_command("account 1")
-        power_loss()
-        account
-      },
-    )
+  with_game(one_to_file, () => {
+    (_, seen) = interrupt(last_plan, () => {
+      remove_file(lock_name)
+      file_details.chmod(".", 0o555)
+      account = run_command("account 1")
+      power_loss()
+      account
+    })
 
-    if operation == 50 { expect seen is none }  // So no operation was left out.
     if seen is some(account) {
       expect account.exit_code <= 1 and run_command("account 1") == account
     }
@@ -82,7 +58,7 @@ test "an onlooker is never shown a week that a power cut could undo" with scenar
 }
 
 test "whatever fails, a deadline that several notice resolves the week once" with scenarios {
-  with_one_to_file(() => {
+  with_game(one_to_file, () => {
     move_clock(25h)
     results = simulate(except: [:clock_jump], () => tasks.map_index(3, _ => run_command("account")))
 
@@ -93,7 +69,7 @@ test "whatever fails, a deadline that several notice resolves the week once" wit
 }
 
 test "a replacement that races the last plan counts, or is reported as late" with scenarios {
-  with_one_to_file(() => {
+  with_game(one_to_file, () => {
     commands: [Str] = [replacement, last_plan, "--as bob plan 1 hoe a"]
     results = simulate(only: [], () => tasks.map(commands, command => run_command(command)))
 
@@ -106,7 +82,7 @@ test "a replacement that races the last plan counts, or is reported as late" wit
 }
 
 test "of two seasons that are begun at once, one is refused" with scenarios {
-  scenarios.run(main.main, autostart: false, () => {
+  with_game([], () => {
     check_concurrent("new --seed 1", "new --seed 2", busy: gave_way)
   })
 }
@@ -125,7 +101,7 @@ fn expect_to_outlast(waiter: HostProcess, suspended: HostProcess, is_overdue: Bo
   expect suspended.wait_for_exit(1m) == 0
   if not is_overdue {
     expect waiter.wait_for_exit(1s) is none
-    run_all([last_plan])
+    fence_all([last_plan])
   }
 
   expect waiter.wait_for_exit(1s) == 0 and waiter.stdout().starts_with("Week 1 was fair.")
@@ -133,7 +109,7 @@ fn expect_to_outlast(waiter: HostProcess, suspended: HostProcess, is_overdue: Bo
 
 test "a command gives up on a held lock after 15 seconds, but `wait` keeps trying" with scenarios {
   is_overdue = each(false, true)
-  with_one_to_file(() => {
+  with_game(one_to_file, other: suspended_player, () => {
     waiter = start_command("wait")
     expect waiter.wait_for_exit(1s) is none
 
@@ -149,7 +125,7 @@ test "a command gives up on a held lock after 15 seconds, but `wait` keeps tryin
 
 test "`wait` can begin while the lock is held" with scenarios {
   is_overdue = each(false, true)
-  with_one_to_file(() => {
+  with_game(one_to_file, other: suspended_player, () => {
     suspended = start_command("", program: "suspended")
     expect suspended.wait_for_exit(1s) is none
     if is_overdue { move_clock(24h) }
@@ -164,7 +140,7 @@ test "`wait` can begin while the lock is held" with scenarios {
 const readable_modes = [0o666, 0o444]
 
 test "players take turns, whichever of them can write to the lock" with scenarios {
-  with_one_to_file(() => {
+  with_game(one_to_file, other: suspended_player, () => {
     file_details.chmod(lock_name, each(readable_modes))
     suspended = start_command("", program: "suspended")
     expect suspended.wait_for_exit(1s) is none
@@ -176,7 +152,7 @@ test "players take turns, whichever of them can write to the lock" with scenario
 
     if each(false, true) {
       remove_file(lock_name)
-      run_all([last_plan])
+      fence_all([last_plan])
     } else {
       expect suspended.wait_for_exit(35s) is none
       expect start_command(last_plan).wait_for_exit(14s) == 0 and suspended.exit_code() == 0
@@ -185,8 +161,8 @@ test "players take turns, whichever of them can write to the lock" with scenario
 }
 
 test "of two plans that race for a read-only lock, both count, and one is last" with scenarios {
-  with_one_to_file(() => {
-    run_all([last_plan, "--as ann plan 2 rest"])
+  with_game(one_to_file, () => {
+    fence_all([last_plan, "--as ann plan 2 rest"])
     file_details.chmod(lock_name, 0o444)
     commands: [Str] = ["--as bob plan 2 rest", "--as cat plan 2 rest"]
     results = simulate(only: [], () => tasks.map(commands, command => run_command(command)))
@@ -196,27 +172,20 @@ test "of two plans that race for a read-only lock, both count, and one is last" 
 }
 
 test "a week resolves once, whatever is done to the lock as the last plan is filed" with scenarios {
-  with_one_to_file(() => {
+  with_game(one_to_file, () => {
     file_details.chmod(lock_name, each(readable_modes))
-    operation = each(1..=50)
-    (result, seen) = sim.pause_at_file_operation(
-      operation,
-      1h,
-      () => run_command(replacement),
-      _ => {
-        remove_file(lock_name)
-        write_file(lock_name, "")
-        file_details.chmod(lock_name, each(readable_modes))
-        (run_command(last_plan), run_command("account 1"))
-      },
-    )
+    (result, seen) = interrupt(replacement, () => {
+      remove_file(lock_name)
+      write_file(lock_name, "")
+      file_details.chmod(lock_name, each(readable_modes))
+      (run_command(last_plan), run_command("account 1"))
+    })
 
-    if operation == 50 { expect seen is none }  // So no operation was left out.
     if seen is some((filed, account)) and filed.exit_code == 0 {
       expect run_command("account 1") == account
     }
 
-    run_all([last_plan])
+    fence_all([last_plan])
     plan = if result.exit_code == 0 { "sow flowers c2, pay bob 1" } else { "sow beans c2" }
     expect run_command("account").stdout.contains("ann: {plan}\n")
   })
@@ -224,19 +193,12 @@ test "a week resolves once, whatever is done to the lock as the last plan is fil
 
 test "a replacement that's paused while the deadline passes counts, or is reported as late"
     with scenarios {
-  with_one_to_file(() => {
-    operation = each(1..=40)
-    (result, noticed) = sim.pause_at_file_operation(
-      operation,
-      48h,
-      () => run_command(replacement),
-      _ => {
-        move_clock(25h)
-        run_command("account")
-      },
-    )
+  with_game(one_to_file, () => {
+    (result, noticed) = interrupt(replacement, () => {
+      move_clock(25h)
+      run_command("account")
+    })
 
-    if operation == 40 { expect noticed is none }  // So no operation was left out.
     if noticed is none { move_clock(25h) }
 
     account = run_command("account").stdout
@@ -246,17 +208,12 @@ test "a replacement that's paused while the deadline passes counts, or is report
 }
 
 test "a week stays resolved if someone deletes the lock of a paused replacement" with scenarios {
-  with_one_to_file(() => {
-    (_, seen) = sim.pause_at_file_operation(
-      each(1..=40),
-      1h,
-      () => run_command(replacement),
-      _ => {
-        remove_file(".lock")
-        run_all([last_plan])
-        run_command("account 1")
-      },
-    )
+  with_game(one_to_file, () => {
+    (_, seen) = interrupt(replacement, () => {
+      remove_file(".lock")
+      fence_all([last_plan])
+      run_command("account 1")
+    })
 
     if seen is some(account) { expect run_command("account 1") == account }
   })
@@ -270,22 +227,20 @@ fn lock_breaker() -> u8 {
 
 test "even with no lock, two commands act in turn, or one gives way" with scenarios {
   commands = [replacement, last_plan, "--as bob say Deal"]
-  scenarios.run(lock_breaker, autostart: false, () => {
-    leave_one_to_file()
+  with_game(one_to_file, program: lock_breaker, () => {
     check_concurrent(each(commands), each(commands), reads: ["--as ann", "account"], busy: gave_way)
   })
 }
 
 test "even with no lock, one of two seasons that are begun at once is refused" with scenarios {
-  scenarios.run(lock_breaker, autostart: false, () => {
+  with_game([], program: lock_breaker, () => {
     check_concurrent("new --seed 1", "new --seed 2", busy: gave_way)
   })
 }
 
 test "even with no lock, just the commands that succeed count, however they overlap"
     with scenarios {
-  scenarios.run(lock_breaker, autostart: false, () => {
-    leave_one_to_file()
+  with_game(one_to_file, program: lock_breaker, () => {
     commands: [Str] = [replacement, last_plan, "--as bob plan 1 hoe a"]
     results = simulate(only: [:slow], () => tasks.map(commands, command => run_command(command)))
     expect results.all(
@@ -295,7 +250,7 @@ test "even with no lock, just the commands that succeed count, however they over
     )
 
     expect (run_command("account").exit_code == 0) == (results[1].exit_code == 0)
-    run_all([last_plan])
+    fence_all([last_plan])
     account = run_command("account 1").stdout
     expect account.contains("ann: sow flowers c2, pay bob 1\n") == (results[0].exit_code == 0)
     expect account.contains("bob: hoe a\n") == (results[2].exit_code == 0)
@@ -304,29 +259,21 @@ test "even with no lock, just the commands that succeed count, however they over
 
 test "even with no lock, a command never saves the draft that another left unfinished"
     with scenarios {
-  scenarios.run(lock_breaker, autostart: false, () => {
-    leave_one_to_file()
-    operation = each(1..=60)
-    (result, other) = sim.pause_at_file_operation(
-      operation,
-      1h,
-      () => run_command(replacement),
-      _ => {
-        set_disk_fault(:full)
-        expect run_command(last_plan).exit_code == 4
-        set_disk_fault(:ok)
-      },
-    )
+  with_game(one_to_file, program: lock_breaker, () => {
+    (result, other) = interrupt(replacement, () => {
+      set_disk_fault(:full)
+      expect run_command(last_plan).exit_code == 4
+      set_disk_fault(:ok)
+    })
 
-    if operation == 60 { expect other is none }  // So no operation was left out.
-    run_all([last_plan])
+    fence_all([last_plan])
     plan = if result.exit_code == 0 { "sow flowers c2, pay bob 1" } else { "sow beans c2" }
     expect run_command("account").stdout.contains("ann: {plan}\n")
   })
 }
 
 test "whatever fails, a private umask leaves no lock that shuts the others out" with scenarios {
-  scenarios.run(main.main, autostart: false, () => {
+  with_game([], () => {
     scenarios.main_host().edit_disk(disk => { disk.default_umask = 0o077 })
     _ = simulate(except: [:clock_jump], () => run_command("new"))
     if file_details.metadata(lock_name, follow: false) is some(lock) { expect lock.mode == 0o666 }
@@ -336,19 +283,11 @@ test "whatever fails, a private umask leaves no lock that shuts the others out" 
 test "a command whose folder is removed at any point says so, and blames nobody" with scenarios {
   (command, has_season) = each(("new", false), ("join bob", true))
   has_lock = each(false, true)
-  operation = each(1..=60)
-  scenarios.run(main.main, autostart: false, () => {
-    run_all(["-f lane new", "-f lane join ann"])
+  with_game(["-f lane new", "-f lane join ann"], () => {
     if not has_season { remove_file("lane/season") }
     if not has_lock { remove_file("lane/.lock") }
-    (result, removal) = sim.pause_at_file_operation(
-      operation,
-      1h,
-      () => run_command("-f lane {command}"),
-      _ => io.remove_tree("lane"),
-    )
+    (result, removal) = interrupt("-f lane {command}", () => io.remove_tree("lane"))
 
-    if operation == 60 { expect removal is none }  // So no operation was left out.
     expect (result.exit_code, result.stderr) == (0, "")
       or (result.exit_code, result.stderr) == (4, "fence: the folder is missing\n")
       or (result.exit_code == 4 and has_season and result.stderr.contains("no season"))
@@ -358,16 +297,16 @@ test "a command whose folder is removed at any point says so, and blames nobody"
 const cats_weeks_away = "--as cat ahead 1-3 sow pumpkin a1, pay ann 1"
 
 test "whatever fails, an `ahead` changes all of its weeks or none" with scenarios {
-  with_one_to_file(() => {
-    run_all(["--as cat ahead 2-4 hoe a"])
+  with_game(one_to_file, () => {
+    fence_all(["--as cat ahead 2-4 hoe a"])
     command = each(cats_weeks_away, "--as cat ahead 1-3 rest")
     check_all_or_nothing(command, reads: ["--as cat ahead"])
   })
 }
 
 test "whatever fails, plans ahead count once in each week that several notice" with scenarios {
-  with_one_to_file(() => {
-    run_all([cats_weeks_away])
+  with_game(one_to_file, () => {
+    fence_all([cats_weeks_away])
     move_clock(4 * 24h)
     _ = simulate(except: [:clock_jump], () => tasks.map_index(3, _ => run_command("account")))
     power_loss()
@@ -378,8 +317,7 @@ test "whatever fails, plans ahead count once in each week that several notice" w
 
 test "an `ahead` and another command act in turn, even with no lock" with scenarios {
   others = ["--as cat ahead 3-4 hoe b", "--as bob ahead 2-3 hoe c", last_plan]
-  scenarios.run(lock_breaker, autostart: false, () => {
-    leave_one_to_file()
+  with_game(one_to_file, program: lock_breaker, () => {
     reads: List<Text> = ["--as cat ahead", "--as bob ahead", "account"]
     check_concurrent(cats_weeks_away, each(others), reads: reads, busy: gave_way)
   })
@@ -387,19 +325,12 @@ test "an `ahead` and another command act in turn, even with no lock" with scenar
 
 test "an `ahead` that's paused while the deadline passes counts, or is late and changes no week"
     with scenarios {
-  with_one_to_file(() => {
-    operation = each(1..=40)
-    (result, noticed) = sim.pause_at_file_operation(
-      operation,
-      48h,
-      () => run_command(cats_weeks_away),
-      _ => {
-        move_clock(25h)
-        run_command("account")
-      },
-    )
+  with_game(one_to_file, () => {
+    (result, noticed) = interrupt(cats_weeks_away, () => {
+      move_clock(25h)
+      run_command("account")
+    })
 
-    if operation == 40 { expect noticed is none }  // So no operation was left out.
     if noticed is none { move_clock(25h) }
 
     has_counted = run_command("account").stdout.contains("cat (planned ahead): sow pumpkin a1")
@@ -411,14 +342,14 @@ test "an `ahead` that's paused while the deadline passes counts, or is late and 
 const cats_try = "--as cat try sow pumpkin a1"
 
 test "a try and another command act in turn" with scenarios {
-  with_one_to_file(() => {
+  with_game(one_to_file, () => {
     other = each(cats_try, last_plan, replacement, cats_weeks_away)
     check_concurrent(cats_try, other, reads: ["--as cat ahead", "account"], busy: gave_way)
   })
 }
 
 test "whatever fails, a try closes just the week that's overdue, and files nothing" with scenarios {
-  with_one_to_file(() => {
+  with_game(one_to_file, () => {
     move_clock(25h)
     _ = simulate(except: [:clock_jump], () => tasks.map_index(2, _ => run_command(cats_try)))
     power_loss()
@@ -447,36 +378,28 @@ BrokenWatch is Watch {
   fn read(self, _watcher: Watcher) -> Watch.read { :failed(@error) }
 }
 
-// Week 1 is open, and the program "unwatched" is the game with this watch.
-fn with_broken(watch: BrokenWatch, round: Duration, scene: fn()) {
-  scenarios.run(
-    main.main,
-    autostart: false,
-    other_programs: _ => {
-      with Watch = watch { main.main() }
-    },
-    () => {
-      run_all(["new --seed 1 --round {round}", "join ann", "join bob", "start"])
-      scene()
-    },
-  )
+// The game with a watch that doesn't work. The tests run it as the program "unwatched".
+fn BrokenWatch.main(self) -> u8 {
+  with Watch = self { main.main() }
 }
 
 test "`wait` hears the talk and the last plan when inotify is used up" with scenarios {
-  with_broken(BrokenWatch { step: each(:open, :add) }, 24h, () => {
+  watch = BrokenWatch { step: each(:open, :add) }
+  with_game(started, other: () => watch.main(), () => {
     waiter = start_command("wait 1", program: "unwatched")
     expect waiter.wait_for_exit(100ms) is none
-    run_all(["--as ann say hello"])
+    fence_all(["--as ann say hello"])
     expect waiter.wait_for_exit(3s) is none and waiter.stdout() == "ann: hello\n"
 
-    run_all(["--as ann plan 1 rest", "--as bob plan 1 rest"])
+    fence_all(["--as ann plan 1 rest", "--as bob plan 1 rest"])
     expect waiter.wait_for_exit(3s) == 0
     expect waiter.stdout().starts_with("ann: hello\nWeek 1 was fair.")
   })
 }
 
 test "`wait` resolves the week at its deadline when inotify is used up" with scenarios {
-  with_broken(BrokenWatch { step: each(:open, :add) }, 5s, () => {
+  watch = BrokenWatch { step: each(:open, :add) }
+  with_game(in_rounds_of(5s, started), other: () => watch.main(), () => {
     waiter = start_command("wait 1", program: "unwatched")
     expect waiter.wait_for_exit(4900ms) is none and waiter.wait_for_exit(200ms) == 0
     expect waiter.stdout().starts_with("Week 1 was fair.")
@@ -498,14 +421,14 @@ test "however its watch fails, `wait` prints the same within three seconds" (
   // That's how a watch says that its folder has gone.
   if watch == BrokenWatch { step: :read, error: :closed } { return }
 
-  with_broken(watch, 24h, () => {
+  with_game(started, other: () => watch.main(), () => {
     waiters = [start_command("wait"), start_command("wait", program: "unwatched")]
     for at, event in events + [:anns_plan, :bobs_plan] {
       _ = tasks.sleep(100ms)
       match event {
-        :remark => run_all(["--as ann say Remark {at}"])
-        :anns_plan => run_all(["--as ann plan 1 hoe a"])
-        :bobs_plan => run_all(["--as bob plan 1 rest"])
+        :remark => fence_all(["--as ann say Remark {at}"])
+        :anns_plan => fence_all(["--as ann plan 1 hoe a"])
+        :bobs_plan => fence_all(["--as bob plan 1 rest"])
         :pause(seconds) => _ = tasks.sleep(1s * Int(seconds))
       }
 
@@ -521,7 +444,8 @@ test "however its watch fails, `wait` prints the same within three seconds" (
 type Mishap = damaged | removed | made_sticky | begun_again
 
 test "real trouble with the folder ends `wait`, with a watch or without" with scenarios {
-  with_broken(BrokenWatch { step: each(WatchStep.all) }, 24h, () => {
+  watch = BrokenWatch { step: each(WatchStep.all) }
+  with_game(started, other: () => watch.main(), () => {
     waiter = start_command("wait", program: each("main", "unwatched"))
     expect waiter.wait_for_exit(100ms) is none
     match each(Mishap.all) {
@@ -530,7 +454,7 @@ test "real trouble with the folder ends `wait`, with a watch or without" with sc
       :made_sticky => file_details.chmod(".", 0o1777)
       :begun_again => {
         io.remove(season_name)
-        run_all(["new --seed 1"])
+        fence_all(["new --seed 1"])
       }
     }
 
@@ -559,20 +483,18 @@ fn put_in_place(saved: [u8], swap: Swap) {
   io.save(season_name, saved)
 }
 
-const replaced = "fence: another season has taken this one's place\n"
-
 test "`wait` tells of no other season, however it's put there" with scenarios {
-  with_broken(BrokenWatch { step: :open }, 24h, () => {
+  with_game(started, other: () => BrokenWatch { step: :open }.main(), () => {
     // With no impostor, it's this older copy, whose week 1 would close just as the real one does.
     var other = io.read(season_name)
     impostor = each(Impostor.all.map(kind => some(kind)) + [none])
     if impostor is some(kind) {
-      for command in kind.commands.split(';') { run_all(["-f other {command}"]) }
+      fence_all(kind.commands.split(';').map(command => Text(command)), "other")
     }
 
     move_clock(25h)
     if impostor is not none {
-      run_all(["-f other --as ann say Hello"])
+      fence_all(["-f other --as ann say Hello"])
       other = io.read("other/season")
     }
 
@@ -585,32 +507,36 @@ test "`wait` tells of no other season, however it's put there" with scenarios {
 }
 
 test "`wait` carries on if its own season is put back as it was" with scenarios {
-  with_broken(BrokenWatch { step: :open }, 24h, () => {
+  with_game(started, other: () => BrokenWatch { step: :open }.main(), () => {
     waiter = start_command("wait 1", program: each("main", "unwatched"))
     expect waiter.wait_for_exit(each(100ms, 1s)) is none
     put_in_place(io.read(season_name), each(Swap.all))
-    run_all(["--as ann plan 1 rest", "--as bob plan 1 rest"])
+    fence_all(["--as ann plan 1 rest", "--as bob plan 1 rest"])
     expect waiter.wait_for_exit(3s) == 0 and waiter.stdout().starts_with("Week 1 was fair.")
   })
 }
 
+// The weeks are short, so that `wait` ends after a few looks, and each step of it can be tried.
 test "`wait` keeps to the first season that it read, whenever that's replaced" with scenarios {
-  with_one_to_file(() => {
-    for command in ["new --seed 9", "join dan", "join eve", "start", "--as dan say Hello"] {
-      run_all(["-f other {command}"])
+  other: List<Text> = ["new --seed 9", "join dan", "join eve", "start", "--as dan say Hello"]
+  with_game(in_rounds_of(40s, one_to_file), () => {
+    fence_all(in_rounds_of(40s, other), "other")
+    if each(false, true) { move_clock(41s) }
+    (result, swapped_out) = interrupt("--as ann wait 2", most_operations: 150, () => {
+      seen = peek(".")
+      io.rename("other/season", season_name)
+      seen
+    })
+
+    // A rename takes no lock, so one that falls just before `wait` saves a week is overwritten. One
+    // that comes once week 2 is saved is too late to matter.
+    is_unaffected = if swapped_out is some(seen) {
+      seen.game.weeks.size == 2 or (seen.is_overdue() and run_command("--as ann").exit_code == 0)
+    } else {
+      true
     }
 
-    is_overdue = each(false, true)
-    if is_overdue { move_clock(25h) }
-    (result, _) = sim.pause_at_file_operation(
-      each(1..=60),
-      1h,
-      () => run_command("--as ann wait 2"),
-      _ => io.rename("other/season", season_name),
-    )
-
-    // A rename takes no lock, so one that falls just before `wait` saves the week is overwritten.
-    if is_overdue and run_command("--as ann").exit_code == 0 {
+    if is_unaffected {
       expect result.exit_code == 0 and result.stdout.starts_with("Week 2 was wet.\n\nann: ")
       return
     }
