@@ -13,7 +13,7 @@ const names: List<Text> = ["ann", "bob", "cat", "dan"]
 pub type RingSize = Size where 2 <= it <= 4
 
 // It pays no heed to the plot, so the season often refuses it.
-fn longer_plan(edit chance: random.Rng, plan: Plan, size: RingSize) -> Plan {
+pub fn longer_plan(edit chance: random.Rng, plan: Plan, size: RingSize) -> Plan {
   spot = Spot.all[chance.below(9)]
   crop = Crop.all[chance.below(5)]
   job: Job = match chance.below(14) {

@@ -1,8 +1,8 @@
 import random
-import ./deals { Condition }
 import ./garden { Bed, Column, Crop, Plant, Weeds }
 import ./notation
 import ./plans { Job }
+import ./samples { RingSize }
 import ./weather { Weather }
 
 // Plays a week for each row of plans, in a ring that starts empty.
@@ -136,32 +136,15 @@ fn Strip.play(edit self, plans: [Plan], sky: Sky) {
 }
 
 // Tries random jobs and payments, and keeps those that can be done.
-fn random_plan(edit chance: random.Rng, plot: Plot, plots: Size) -> Plan {
+fn random_plan(edit chance: random.Rng, plot: Plot, size: RingSize) -> Plan {
   var plan = Plan {}
   for _ in 0..8 {
-    spot = Spot.all[chance.below(9)]
-    job: Job = match chance.below(12) {
-      0..=3 => :sow(Crop.all[chance.below(5)], spot)
-      4..=7 => :pick(spot)
-      8 => :pull(spot)
-      9 => :water(spot.column)
-      else => :hoe(spot.column)
-    }
-
-    var longer = Plan { ..plan, jobs: plan.jobs + [job] }
-    if chance.below(4) == 0 {
-      terms = Condition { crop: Crop.all[chance.below(5)], spot, is_wanted: chance.below(2) == 0 }
-      condition = if chance.below(3) == 0 { none } else { some(terms) }
-      longer.payments.push(Payment { to: chance.below(plots), coins: chance.below(8), condition })
-    }
-
+    longer = samples.longer_plan(edit chance, plan, size)
     if longer.problem(plot) is none { plan = longer }
   }
 
   plan
 }
-
-type RingSize = Size where 2 <= it <= 4
 
 test "a whole season agrees with the model" (seed: Int, size: RingSize) {
   var chance = random.new(seed), plots = List.filled(size, Plot {})
