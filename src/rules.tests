@@ -1,8 +1,8 @@
 // Copies of the game that write the same rules number have to play alike, or a week would depend on
 // whose copy resolved it. So each number has a fingerprint of what its rules do.
 //
-// If this test fails, you've changed a rule. Raise the number in shed.stet, and add a row for it.
-// Never change a row, since copies that play by it are still in use.
+// If this test fails, you've changed a rule. Raise the number in shed/format.stet, and add a row
+// for it. Never change a row, since copies that play by it are still in use.
 import bytes { Bytes }
 import codec
 import sha256

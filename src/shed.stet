@@ -1,37 +1,17 @@
-// The shared folder. A whole game is one file, so a change happens at a single rename, or not at
-// all. Changes take turns by a lock, but any player can delete that, so `save` doesn't rely on it.
-// Reading the season takes no lock.
+// The shared folder, and the ways into it. Changes take turns by a lock, and reading takes none.
 //
 // Whoever may write to the folder may play, and whoever may only read it is an onlooker. Players
 // can plant links there, so every name goes through an `io.Folder`, which follows none.
+part shed/format, shed/lock, shed/saving
+
 import file_details
 import file_watch
 import io
-import sha256
 import tasks
 import unix { FileInfo }
 import ./season { Season }
 
-const season_name = "season"
-const draft_prefix = ".season.draft"
-const lock_name = ".lock"
-
-// These are set whatever the umask is, or one careful player would shut the others out.
-const season_mode = 0o644
-const lock_mode = 0o666
-
 const sticky_bit = 0o1000
-
-// A turn takes milliseconds, so a lock that's held this long belongs to a suspended program.
-const patience = 15s
-
-// Raise this number whenever a rule of the game changes. Otherwise the outcome of a week would
-// depend on whose version of the program resolved it. rules.tests fails if you forget.
-const header = "over the garden fence, rules 2\n"
-
-// Rules 1 only lacked plans ahead, so their seasons carry on. Every save has the new header, or an
-// older copy's refusal would give away that somebody has planned ahead.
-const rules_1_header = "over the garden fence, rules 1\n"
 
 pub type Trouble =
   | no_folder
@@ -76,138 +56,6 @@ fn refuse_sticky(folder: io.Folder) {
 fn why_missing(folder: io.Folder) -> Trouble {
   _ = folder.list_names() catch io.Error { reason: :missing, .. } { return :no_folder }
   :busy
-}
-
-// An empty file, under a name that no other command uses.
-data Draft { name: Text, file: io.File }
-
-fn new_draft(folder: io.Folder, mode: Int) -> Draft {
-  name = "{draft_prefix}.{Random.below(Int.max_value()).hex(16)}"
-  file = folder.create_new(name, replacing: none)
-  file_details.set_metadata(file, mode: mode)
-  Draft { name, file }
-}
-
-// The lock only gets its name once it has its mode, so that a crash can't shut the others out.
-fn make_lock(folder: io.Folder) {
-  draft = new_draft(folder, lock_mode)
-  draft.file.sync()
-  folder.rename_new(draft.name, lock_name) catch io.Error { reason: :exists, .. } {
-    folder.remove(draft.name, durable: false)
-  }
-}
-
-// The kernel releases these locks when they're dropped or the process dies.
-data Turn { file: io.File, folder: io.Lock? = none }
-
-// The lock is on a file because a lock on a folder doesn't reach other machines that mount it.
-fn take_turn(path: Path, folder: io.Folder) -> Turn {
-  refuse_sticky(folder)
-
-  {
-    if not folder.exists(lock_name) { make_lock(folder) }
-    file = folder.open_to_write(lock_name, create: false) catch e {
-      if e.reason is not :denied or is_onlooker(path) { fail e }
-      return take_turn_by_reading(folder)
-    }
-
-    file.lock(wait: patience)
-    Turn { file }
-  } catch io.Error(e) {
-    match e.reason {
-      :missing => fail why_missing(folder)
-      :busy => fail Trouble.busy
-      else => fail e
-    }
-  }
-}
-
-// A player who can't write to the lock can only share it. That keeps out those who can, and the
-// folder's own lock keeps out those who can't. Only they take that, so deleting the lock still
-// frees everyone from a suspended program.
-fn take_turn_by_reading(folder: io.Folder) -> Turn {
-  file = folder.open(lock_name) catch io.Error { reason: :denied, .. } { fail Trouble.locked_out }
-  gives_up = Clock.monotonic() + patience
-  folder_lock = folder.lock(wait: patience)
-  file.lock(wait: max(gives_up - Clock.monotonic(), 0s), shared: true)
-  Turn { file, folder: folder_lock }
-}
-
-// It covers the header, so that damage can't turn one rules number into the other.
-fn checksum(body: [u8]) -> [u8; 32] { sha256.sha256(concat([header, body])) }
-
-fn load(folder: io.Folder) -> Season {
-  // Nobody may be told of a week that a power cut could still undo.
-  claim if succeeds {
-    after io.Folder.read returned _ { io.Folder.sync returned _ }
-  }
-
-  contents = folder.read(season_name) catch io.Error { reason: :missing, .. } {
-    fail Trouble.no_season
-  }
-
-  // The last writer may be between its rename and its sync, or have died there.
-  folder.sync()
-
-  is_old = contents.starts_with(rules_1_header)
-  rest = contents.strip_prefix(if is_old { rules_1_header } else { header })
-    else fail Trouble.other_rules
-  if rest.size < 32 { fail Trouble.damaged }
-
-  body = rest[32..]
-  sum = if is_old { sha256.sha256(body) } else { checksum(body) }
-  if sum != rest[..32] { fail Trouble.damaged }
-  season.decode(body) else fail Trouble.damaged
-}
-
-// Puts `game` in the place of `was`, which is none for a new season. It gives way to a command
-// that has saved since, or has taken away its draft.
-fn save(folder: io.Folder, was: read Season?, game: Season) {
-  claim if succeeds {
-    last replace_season(_, _, written) returned _ and written == game
-  }
-
-  replace_season(folder, was, game) catch io.Error { reason: :missing, .. } {
-    fail why_missing(folder)
-  }
-}
-
-// `Folder.save` won't do here, since the old file and any abandoned draft may be another user's.
-fn replace_season(folder: io.Folder, was: read Season?, game: Season) {
-  claim if succeeds { io.Folder.rename(_, _, season_name) returned _ }
-  claim before io.File.add(_, contents) { contents.ends_with(game.encode()) }
-  claim before io.Folder.rename(_, _, _, _, _) { io.File.sync returned _ }
-  claim before io.Folder.rename(_, _, _, _, _) {
-    if was is some(expected) {
-      last load returned found and found == expected
-    } else {
-      last io.Folder.exists(_, season_name) returned false
-    }
-  }
-
-  draft = new_draft(folder, season_mode)
-
-  // Each save makes its draft, removes the others', and only then looks at the season. So of two
-  // that overlap, the later one either sees the other's season or has taken away its draft.
-  for other in folder.list_names() {
-    if other.starts_with(draft_prefix) and other != draft.name {
-      folder.remove(other, durable: false)
-    }
-  }
-
-  current = if folder.exists(season_name) { some(load(folder)) } else { none }
-  if current != was {
-    folder.remove(draft.name, durable: false)
-    fail if current is none { Trouble.no_season } else { Trouble.busy }
-  }
-
-  body = game.encode()
-  draft.file.add(concat([header, checksum(body), body]))
-  draft.file.sync()
-  folder.rename(draft.name, season_name) catch e {
-    if e.reason is :missing { fail e }
-    fail Trouble.unsure("{e}")
-  }
 }
 
 // Begins a season, and returns whether other users may write to its folder.
