@@ -16,7 +16,7 @@ import ./notation
 import ./plans
 import ./roster { Gardener, Name, Seat }
 import ./season { Remark, Round, Season }
-import ./shed { Visit }
+import ./shed { Snapshot }
 import ./show { season_weeks }
 import ./status
 
@@ -132,12 +132,12 @@ fn begin_season(folder: Path, setup: Setup) -> Text {
 
 fn join(folder: Path, name: Name) -> Text {
   gardener = Gardener { name, user: Process.user() }
-  _ = shed.visit(folder, (edit game, _) => game.join(gardener))
+  _ = shed.update(folder, (edit game, _) => game.join(gardener))
   "{name} has a plot. When everyone has one, run `fence start`.\n"
 }
 
 fn start(folder: Path, name: Text?) -> Text {
-  visit = shed.visit(folder, (edit game, now) => {
+  visit = shed.update(folder, (edit game, now) => {
     _ = my_seat(game, name) catch :which_one {}  // Any of a user's plots will do.
     game.start(now)
   })
@@ -173,7 +173,7 @@ fn too_late(game: Season, seat: Seat, week: Int) -> Late {
 }
 
 // `is_repeat` is true if the week had already closed with this very plan.
-data Receipt { visit: Visit, is_repeat: Bool }
+data Receipt { visit: Snapshot, is_repeat: Bool }
 
 // A plan names its week, so that one that's late can't be taken for the next week's.
 fn file_plan(folder: Path, name: Text?, week: WeekNumber, text: Str) -> Receipt {
@@ -192,7 +192,7 @@ fn file_plan(folder: Path, name: Text?, week: WeekNumber, text: Str) -> Receipt 
   }
 
   var is_repeat = false
-  visit = shed.visit(folder, (edit game, now) => {
+  visit = shed.update(folder, (edit game, now) => {
     seat = my_seat(game, name)
     plan = notation.read_plan(text, game.names())
     game.file(seat, week, plan, now) catch season.Refusal.late {
@@ -224,7 +224,7 @@ fn try_plan(folder: Path, name: Text?, text: Str) -> Text {
   account.of_try(game, seat, notation.read_plan(text, game.names()))
 }
 
-fn leave_plan(folder: Path, name: Text?, weeks: Weeks, text: Str) -> Visit {
+fn leave_plan(folder: Path, name: Text?, weeks: Weeks, text: Str) -> Snapshot {
   // Nobody is told that a plan ahead was left unless the season in the folder has it, for each
   // week.
   claim if succeeds {
@@ -237,7 +237,7 @@ fn leave_plan(folder: Path, name: Text?, weeks: Weeks, text: Str) -> Visit {
       }
   }
 
-  shed.visit(folder, (edit game, _) => {
+  shed.update(folder, (edit game, _) => {
     seat = my_seat(game, name)
 
     // The visit has already closed each week whose deadline has come.
@@ -252,7 +252,7 @@ fn leave_plan(folder: Path, name: Text?, weeks: Weeks, text: Str) -> Visit {
   })
 }
 
-fn plans_ahead(visit: Visit, name: Text?) -> Text {
+fn plans_ahead(visit: Snapshot, name: Text?) -> Text {
   status.own_plans_ahead(visit.game, my_seat(visit.game, name))
 }
 
@@ -260,7 +260,7 @@ fn map_of(game: Season, plots: [Plot]) -> Text {
   map.draw(plots, game.names(), terminal.palette(:output))
 }
 
-fn week_ahead(visit: Visit, deadline: Moment, name: Text?) -> Text {
+fn week_ahead(visit: Snapshot, deadline: Moment, name: Text?) -> Text {
   // The deadline is printed with its zone's name, so it's still right in UTC.
   here = zone.local(system.time_zone()) catch zone.UnknownZone(_) { zone.Zone.new_utc() }
   text = status.open_week(visit.game, deadline, visit.now, here)
@@ -268,7 +268,7 @@ fn week_ahead(visit: Visit, deadline: Moment, name: Text?) -> Text {
   text + status.own_plan(visit.game, seat)
 }
 
-fn overview(visit: Visit, name: Text?) -> Text {
+fn overview(visit: Snapshot, name: Text?) -> Text {
   game = visit.game
   talk = status.talk(game, game.next_week())
   if not game.has_started() { return status.lobby(game) + talk }
@@ -284,12 +284,12 @@ fn overview(visit: Visit, name: Text?) -> Text {
 
 fn say(folder: Path, name: Text?, words: Remarks) -> Text {
   remark = Remark(words.join(" "))
-  game = shed.visit(folder, (edit game, _) => game.say(my_seat(game, name), remark)).game
+  game = shed.update(folder, (edit game, _) => game.say(my_seat(game, name), remark)).game
   status.talk(game, game.next_week()).trim_start()
 }
 
 // What a gardener reads when a week has just resolved.
-fn news(visit: Visit, week: Int, name: Text?) -> Text {
+fn news(visit: Snapshot, week: Int, name: Text?) -> Text {
   account.of_week(visit.game, week) + status.talk(visit.game, week) + "\n" + overview(visit, name)
 }
 

@@ -70,37 +70,67 @@ pub fn create(path: Path, game: Season) -> Bool {
   (file_details.metadata_of(folder).mode & 0o022) != 0
 }
 
-// The season as a visit left it, and the time that the visit went by.
-pub data Visit { game: Season, now: Moment }
+// The season as a command found it or left it, and the time that the command went by.
+pub data Snapshot { game: Season, now: Moment }
 
-fn Visit.is_overdue(self) -> Bool { @game.is_overdue(@now) }
+fn Snapshot.is_overdue(self) -> Bool { @game.is_overdue(@now) }
 
 // Reads the season as it's saved, in which a week may be overdue.
-pub fn peek(path: Path) -> Visit {
+pub fn peek(path: Path) -> Snapshot {
   claim if succeeds { last load returned loaded and loaded == result.game }
 
   folder = io.Folder.open_to_read(path) catch io.Error { reason: :missing, .. } {
     fail Trouble.no_season
   }
 
-  peek_in(folder)
-}
-
-fn peek_in(folder: io.Folder) -> Visit {
   // The clock comes first, or a week that closed on time just after the read could seem overdue.
   now = Clock.now()
   game = load(folder)
   refuse_sticky(folder)
-  Visit { game, now }
+  Snapshot { game, now }
 }
 
-fn refuse_overdue(seen: Visit) {
-  if seen.is_overdue() { fail Trouble.overdue(seen.game.next_week()) }
+// Reads the season, and resolves any week that's overdue.
+pub fn look(path: Path) -> Snapshot {
+  // Whoever notices a deadline resolves the week.
+  claim if succeeds {
+    last Clock.now returned now and not result.game.is_overdue(now)
+  }
+
+  // That's all that a look ever saves.
+  claim before save(_, was, game) {
+    last Clock.now returned now
+      and was is some(overdue)
+      and overdue.is_overdue(now)
+      and game == overdue.caught_up(now)
+  }
+
+  seen = peek(path)
+  if seen.is_overdue() { resolve_overdue(path, seen) } else { seen }
 }
 
-// Takes a turn at the folder, resolves any week that's overdue, and then makes a change. Print only
-// after it returns, so that a stalled terminal doesn't hold up the other players.
-pub fn visit<E>(path: Path, change: fn(edit Season, Moment) fails E) -> Visit {
+// Saves the closing of the weeks that `seen` shows to be overdue. Only a player can, and this is
+// the one place where an onlooker is told so.
+fn resolve_overdue(path: Path, seen: Snapshot) -> Snapshot {
+  if is_onlooker(path) { fail Trouble.overdue(seen.game.next_week()) }
+  visit(path, change_nothing)
+}
+
+fn change_nothing(edit _game: Season, _now: Moment) {}
+
+// Makes a change to the season, once no week is overdue. Print only after it returns, so that a
+// stalled terminal doesn't hold up the other players.
+//
+// An onlooker looks first, and so is told of an overdue week. Nothing here refuses their change
+// itself, since the game may refuse it, or it may change nothing. If it does need saving, the
+// folder's permissions deny them the lock or the draft, and they're told that.
+pub inline fn update<E>(path: Path, change: fn(edit Season, Moment) fails E) -> Snapshot {
+  if is_onlooker(path) { _ = look(path) }
+  visit(path, change)
+}
+
+// Takes a turn at the folder, resolves any week that's overdue, and then makes a change.
+fn visit<E>(path: Path, change: fn(edit Season, Moment) fails E) -> Snapshot {
   // Nobody is told of a season but the one that was loaded, or one that has since been saved.
   claim if succeeds {
     (last save(_, _, saved) returned _ and saved == result.game)
@@ -112,7 +142,6 @@ pub fn visit<E>(path: Path, change: fn(edit Season, Moment) fails E) -> Visit {
   }
 
   if not folder.exists(season_name) { fail Trouble.no_season }
-  if is_onlooker(path) { refuse_overdue(peek_in(folder)) }
 
   _turn = take_turn(path, folder)
   var game = load(folder)
@@ -128,27 +157,7 @@ pub fn visit<E>(path: Path, change: fn(edit Season, Moment) fails E) -> Visit {
   unchanged = copy game
   change(edit game, now)
   if game != unchanged { save(folder, unchanged, game) }
-  Visit { game, now }
-}
-
-pub fn look(path: Path) -> Visit {
-  // Whoever notices a deadline resolves the week.
-  claim if succeeds {
-    last Clock.now returned now and not result.game.is_overdue(now)
-  }
-
-  // That's all that a look ever saves.
-  claim before save(_, was, game) {
-    last Clock.now returned now
-      and was is some(overdue)
-      and overdue.is_overdue(now)
-      and game == overdue.caught_up(now)
-  }
-
-  seen = peek(path)
-  if not seen.is_overdue() { return seen }
-  if is_onlooker(path) { refuse_overdue(seen) }
-  visit(path, (edit _, _) => {})
+  Snapshot { game, now }
 }
 
 // The kernel doesn't report what other machines write to a mounted folder, or a clock that's set.
@@ -163,7 +172,7 @@ const time_to_settle = 500ms
 // Looks at the season that `first` was, whenever it changes or a deadline passes, until `is_done`
 // returns true. That's only asked while no week is overdue, so an onlooker waits for a player to
 // resolve one. It's inline so that a caller's claims can see which seasons `is_done` is given.
-pub inline fn watch(path: Path, first: Season, is_done: fn(Season) -> Bool) -> Visit {
+pub inline fn watch(path: Path, first: Season, is_done: fn(Season) -> Bool) -> Snapshot {
   // This starts before the first look, so that no change can fall between the two. If it fails
   // because of the folder, that look says so.
   var changes = some(file_watch.watch_tree_filtered(path, [], is_ignored)) catch _ { none }
@@ -179,8 +188,11 @@ pub inline fn watch(path: Path, first: Season, is_done: fn(Season) -> Bool) -> V
 
     // This comes before any week is resolved, which could make an older copy look like the season.
     follow(edit latest, seen.game)
-    if seen.is_overdue() and not is_onlooker(path) {
-      seen = visit(path, (edit _, _) => {}) catch Trouble.busy { continue }
+    if seen.is_overdue() {
+      seen = (resolve_overdue(path, seen) catch Trouble.overdue(_) { seen }) catch Trouble.busy {
+        continue
+      }
+
       follow(edit latest, seen.game)
     }
 
