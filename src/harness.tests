@@ -31,8 +31,6 @@ pub fn saved_season() -> List<u8> { read_file_bytes("season") else panic("a seas
 // A command gives up, with nothing changed, if the one that holds the lock stays paused.
 pub const gave_way: List<Text> = ["holding the folder"]
 
-pub const replaced = "fence: another season has taken this one's place\n"
-
 // The commands that set up a scene for `with_game`. The first weeks of seed 1 are fair, wet and
 // wet.
 pub const lobby: List<Text> = ["new --seed 1", "join ann", "join bob"]

@@ -19,6 +19,7 @@ import ./season { Remark, Round, Season }
 import ./shed { Snapshot }
 import ./show { season_weeks }
 import ./status
+import ./waiting
 
 // No command replaces the season with one that has lost or altered a resolved week.
 claim before shed.replace_season(_, was, now) inside shed.visit, shed.create {
@@ -296,10 +297,10 @@ fn news(visit: Snapshot, week: Int, name: Text?) -> Text {
 // With no week, it waits for whatever comes next: the season's start or the open week's end.
 fn wait(folder: Path, name: Text?, chosen: WeekNumber?) -> Text {
   // It only reports on the season that it began waiting for.
-  claim before status.notice_line(game, _) { shed.follows_all_seen(game) }
-  claim before status.talk(game, _) { shed.follows_all_seen(game) }
-  claim before account.of_week(game, _) { shed.follows_all_seen(game) }
-  claim before overview(visit, _) { shed.follows_all_seen(visit.game) }
+  claim before status.notice_line(game, _) { waiting.follows_all_seen(game) }
+  claim before status.talk(game, _) { waiting.follows_all_seen(game) }
+  claim before account.of_week(game, _) { waiting.follows_all_seen(game) }
+  claim before overview(visit, _) { waiting.follows_all_seen(visit.game) }
 
   first = shed.peek(folder)
   if name is not none { _ = my_seat(first.game, name) }
@@ -307,7 +308,7 @@ fn wait(folder: Path, name: Text?, chosen: WeekNumber?) -> Text {
   awaits_start = chosen is none and not first.game.has_started()
   week = chosen else first.game.week_at(first.now)
   var heard = first.game.notices.size
-  visit = shed.watch(folder, first.game, game => {
+  visit = waiting.watch(folder, first.game, game => {
     for index in heard..game.notices.size {
       Console.print(status.notice_line(game, game.notices[index]).trim())
     }

@@ -1,11 +1,11 @@
 // These tests run the real main on a simulated machine.
 import server/scenarios {
-  CommandResult, HostProcess, check_all_or_nothing, check_concurrent, move_clock, read_file_bytes,
-  run_command, start_command, write_file,
+  CommandResult, check_all_or_nothing, check_concurrent, move_clock, read_file_bytes, run_command,
+  start_command, write_file,
 }
 import ./harness {
   ann_has_filed, as_stranger, fence, fence_all, gave_way, in_rounds_of, lobby, outcome, refusal,
-  replaced, saved_season, started, with_game,
+  saved_season, started, with_game,
 }
 import ./weather
 
@@ -385,57 +385,6 @@ test "what's said over the fence is shown that week, and then in its account" wi
 
     expect fence("--as bob plan 1 rest").contains(talk) and fence("account").contains(talk)
     expect not fence("").contains("Deal")
-  })
-}
-
-test "someone who waits hears the talk, and gets the account when the last plan is filed"
-    with scenarios {
-  with_game(ann_has_filed, () => {
-    waiter = start_command("--as ann wait")
-    expect waiter.wait_for_exit(1s) is none
-    _ = fence("--as bob say Nearly done")
-    expect waiter.wait_for_exit(1s) is none and waiter.stdout() == "bob: Nearly done\n"
-
-    _ = fence("--as bob plan 1 rest")
-    expect waiter.wait_for_exit(1s) == 0 and waiter.stdout().contains("Week 1 was fair.")
-    expect fence("wait 1").starts_with("Week 1 was fair.")
-  })
-}
-
-test "`wait` prints nothing of a season that's moved into its place" with scenarios {
-  with_game(ann_has_filed, () => {
-    fence_all(["new --seed 9", "join cat", "join dan", "start", "--as cat say Hello"], "other")
-
-    for name in ["cat", "dan"] { _ = fence("-f other --as {name} plan 1 rest") }
-    waiter = start_command("wait 1")
-    expect waiter.wait_for_exit(1s) is none
-    io.rename("other/season", "season")
-    expect outcome(waiter) == (4, "", replaced)
-  })
-}
-
-test "`wait` ends if an older copy is put back, and later commands go by that" with scenarios {
-  with_game(started, () => {
-    io.copy_file("season", "backup")
-    for name in ["ann", "bob"] { _ = fence("--as {name} plan 1 rest") }
-    waiter = start_command("wait 2")
-    expect waiter.wait_for_exit(1s) is none
-    io.rename("backup", "season")
-    expect outcome(waiter) == (4, "", replaced) and fence("status").contains("Week 1 of 12")
-  })
-}
-
-test "those who wait see the season start, and resolve the week at its deadline" with scenarios {
-  with_game(["new --round 100s", "join ann", "join bob"], () => {
-    early = start_command("wait")
-    expect early.wait_for_exit(1s) is none
-    _ = fence("start")
-    expect early.wait_for_exit(1s) == 0 and early.stdout().contains("Week 1 of 12")
-
-    waiters = [start_command("wait"), start_command("wait")]
-    expect waiters[0].wait_for_exit(98s) is none
-    expect waiters.all(waiter => waiter.wait_for_exit(3s) == 0)
-    expect waiters.all(waiter => waiter.stdout().contains("Week 2 of 12"))
   })
 }
 

@@ -5,9 +5,7 @@
 part shed/format, shed/lock, shed/saving
 
 import file_details
-import file_watch
 import io
-import tasks
 import unix { FileInfo }
 import ./season { Season }
 
@@ -73,7 +71,7 @@ pub fn create(path: Path, game: Season) -> Bool {
 // The season as a command found it or left it, and the time that the command went by.
 pub data Snapshot { game: Season, now: Moment }
 
-fn Snapshot.is_overdue(self) -> Bool { @game.is_overdue(@now) }
+pub fn Snapshot.is_overdue(self) -> Bool { @game.is_overdue(@now) }
 
 // Reads the season as it's saved, in which a week may be overdue.
 pub fn peek(path: Path) -> Snapshot {
@@ -111,7 +109,7 @@ pub fn look(path: Path) -> Snapshot {
 
 // Saves the closing of the weeks that `seen` shows to be overdue. Only a player can, and this is
 // the one place where an onlooker is told so.
-fn resolve_overdue(path: Path, seen: Snapshot) -> Snapshot {
+pub fn resolve_overdue(path: Path, seen: Snapshot) -> Snapshot {
   if is_onlooker(path) { fail Trouble.overdue(seen.game.next_week()) }
   visit(path, change_nothing)
 }
@@ -159,78 +157,3 @@ fn visit<E>(path: Path, change: fn(edit Season, Moment) fails E) -> Snapshot {
   if game != unchanged { save(folder, unchanged, game) }
   Snapshot { game, now }
 }
-
-// The kernel doesn't report what other machines write to a mounted folder, or a clock that's set.
-const longest_nap = 30s
-
-// Other programs may have used up inotify. With no watch, it's this long between looks.
-const unwatched_nap = 1s
-
-// `cp` empties a file before it fills it, and a swap by `mv` leaves a gap.
-const time_to_settle = 500ms
-
-// Looks at the season that `first` was, whenever it changes or a deadline passes, until `is_done`
-// returns true. That's only asked while no week is overdue, so an onlooker waits for a player to
-// resolve one. It's inline so that a caller's claims can see which seasons `is_done` is given.
-pub inline fn watch(path: Path, first: Season, is_done: fn(Season) -> Bool) -> Snapshot {
-  // This starts before the first look, so that no change can fall between the two. If it fails
-  // because of the folder, that look says so.
-  var changes = some(file_watch.watch_tree_filtered(path, [], is_ignored)) catch _ { none }
-  var latest = first
-
-  loop {
-    invariant season.is_same_season(first, latest) and follows_all_seen(latest)
-
-    var seen = peek(path) catch _ {
-      _ = tasks.sleep(time_to_settle)
-      peek(path)
-    }
-
-    // This comes before any week is resolved, which could make an older copy look like the season.
-    follow(edit latest, seen.game)
-    if seen.is_overdue() {
-      seen = (resolve_overdue(path, seen) catch Trouble.overdue(_) { seen }) catch Trouble.busy {
-        continue
-      }
-
-      follow(edit latest, seen.game)
-    }
-
-    if not seen.is_overdue() and is_done(seen.game) { return seen }
-
-    nap = if seen.game.deadline is some(end) and seen.now < end {
-      min(end - seen.now, longest_nap)
-    } else {
-      longest_nap
-    }
-
-    if edit changes is some(tree) {
-      if not sleep_until_change(edit tree, nap) { changes = none }
-    } else {
-      _ = tasks.sleep(min(nap, unwatched_nap))
-    }
-  }
-}
-
-pub spec fn follows_all_seen(game: Season) -> Bool {
-  (every peek returned seen { season.is_same_season(seen.game, game) })
-    and every visit returned seen { season.is_same_season(seen.game, game) }
-}
-
-fn follow(edit latest: Season, found: Season) {
-  if not found.could_follow(latest) { fail Trouble.replaced }
-  latest = found
-}
-
-// Returns false if the watch has broken down, and fails if the folder has gone.
-fn sleep_until_change(edit changes: file_watch.TreeWatch, nap: Duration) -> Bool {
-  _ = tasks.limit_waits(nap, () => changes.next_skipping(is_ignored)) catch e {
-    if e.reason is :closed { fail e }
-    return false
-  }
-
-  true
-}
-
-// The lock and the drafts would otherwise wake all who are watching.
-fn is_ignored(name: [u8], _is_folder: Bool) -> Bool { name != season_name.bytes }

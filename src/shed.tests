@@ -3,17 +3,12 @@
 // They leave out jumps of the clock, which no program could tell from a deadline that really
 // passed.
 import sim
-import system { FsError }
 import tasks
-import unix { Watch, Watcher }
 import server/scenarios {
   HostProcess, check_all_or_nothing, check_concurrent, move_clock, power_loss, remove_file,
   run_command, set_disk_fault, start_command, write_file,
 }
-import ./harness {
-  fence_all, gave_way, in_rounds_of, interrupt, last_plan, one_to_file, replaced, replacement,
-  started, with_game,
-}
+import ./harness { fence_all, gave_way, interrupt, last_plan, one_to_file, replacement, with_game }
 import ./main
 
 test "whatever fails, the last plan resolves the week or isn't filed" with scenarios {
@@ -356,194 +351,5 @@ test "whatever fails, a try closes just the week that's overdue, and files nothi
     account = run_command("account").stdout
     expect account.starts_with("Week 1 ") and account.contains("cat: filed no plan\n")
     expect run_command("").stdout.contains("Waiting for ann, bob, cat.")
-  })
-}
-
-// An inotify instance is what `open` takes, and a watch is what `add` takes.
-type WatchStep = open | add | read
-
-data BrokenWatch { step: WatchStep, error: FsError = :too_many }
-
-BrokenWatch is Watch {
-  forward add_tree, remove, close
-
-  fn open(self) -> Watch.open {
-    if @step == :open { :failed(@error) } else { Watch.open() }
-  }
-
-  fn add(self, watcher: Watcher, path: Path) -> Watch.add {
-    if @step == :add { :failed(@error) } else { Watch.add(watcher, path) }
-  }
-
-  fn read(self, _watcher: Watcher) -> Watch.read { :failed(@error) }
-}
-
-// The game with a watch that doesn't work. The tests run it as the program "unwatched".
-fn BrokenWatch.main(self) -> u8 {
-  with Watch = self { main.main() }
-}
-
-test "`wait` hears the talk and the last plan when inotify is used up" with scenarios {
-  watch = BrokenWatch { step: each(:open, :add) }
-  with_game(started, other: () => watch.main(), () => {
-    waiter = start_command("wait 1", program: "unwatched")
-    expect waiter.wait_for_exit(100ms) is none
-    fence_all(["--as ann say hello"])
-    expect waiter.wait_for_exit(3s) is none and waiter.stdout() == "ann: hello\n"
-
-    fence_all(["--as ann plan 1 rest", "--as bob plan 1 rest"])
-    expect waiter.wait_for_exit(3s) == 0
-    expect waiter.stdout().starts_with("ann: hello\nWeek 1 was fair.")
-  })
-}
-
-test "`wait` resolves the week at its deadline when inotify is used up" with scenarios {
-  watch = BrokenWatch { step: each(:open, :add) }
-  with_game(in_rounds_of(5s, started), other: () => watch.main(), () => {
-    waiter = start_command("wait 1", program: "unwatched")
-    expect waiter.wait_for_exit(4900ms) is none and waiter.wait_for_exit(200ms) == 0
-    expect waiter.stdout().starts_with("Week 1 was fair.")
-  })
-}
-
-type Event = remark | anns_plan | bobs_plan | pause(seconds: u8)
-type Events = List<Event> where it.size <= 8
-
-// Both waiters may print at a moment when the deadline is a minute nearer.
-fn but_time_left(text: Str) -> List<Text> {
-  text.lines().map(line => Text(line.cut_text("(in ").0))
-}
-
-test "however its watch fails, `wait` prints the same within three seconds" (
-  watch: BrokenWatch,
-  events: Events,
-) with scenarios {
-  // That's how a watch says that its folder has gone.
-  if watch == BrokenWatch { step: :read, error: :closed } { return }
-
-  with_game(started, other: () => watch.main(), () => {
-    waiters = [start_command("wait"), start_command("wait", program: "unwatched")]
-    for at, event in events + [:anns_plan, :bobs_plan] {
-      _ = tasks.sleep(100ms)
-      match event {
-        :remark => fence_all(["--as ann say Remark {at}"])
-        :anns_plan => fence_all(["--as ann plan 1 hoe a"])
-        :bobs_plan => fence_all(["--as bob plan 1 rest"])
-        :pause(seconds) => _ = tasks.sleep(1s * Int(seconds))
-      }
-
-      _ = tasks.sleep(3s)
-      expect but_time_left(waiters[1].stdout()) == but_time_left(waiters[0].stdout())
-      expect waiters[1].exit_code() == waiters[0].exit_code()
-    }
-
-    expect waiters[1].exit_code() == 0
-  })
-}
-
-type Mishap = damaged | removed | made_sticky | begun_again
-
-test "real trouble with the folder ends `wait`, with a watch or without" with scenarios {
-  watch = BrokenWatch { step: each(WatchStep.all) }
-  with_game(started, other: () => watch.main(), () => {
-    waiter = start_command("wait", program: each("main", "unwatched"))
-    expect waiter.wait_for_exit(100ms) is none
-    match each(Mishap.all) {
-      :damaged => io.save(season_name, header)
-      :removed => io.remove(season_name)
-      :made_sticky => file_details.chmod(".", 0o1777)
-      :begun_again => {
-        io.remove(season_name)
-        fence_all(["new --seed 1"])
-      }
-    }
-
-    expect waiter.wait_for_exit(longest_nap + 1s) == 4
-  })
-}
-
-// Seasons that differ in one way from Ann and Bob's, in which week 1 has closed with no plans.
-table Impostor    | commands: Text {
-  other_seed      | "new --seed 9; join ann; join bob; start"
-  other_gardeners | "new --seed 1; join ann; join cat; start"
-  other_week      | "new --seed 1; join ann; join bob; start; --as ann plan 1 hoe a"
-  not_started     | "new --seed 1; join ann; join bob"
-}
-
-type Swap = renamed | overwritten | removed_first
-
-fn put_in_place(saved: [u8], swap: Swap) {
-  match swap {
-    :renamed => {}
-    :overwritten => write_file(season_name, "")
-    :removed_first => io.remove(season_name)
-  }
-
-  _ = tasks.sleep(200ms)
-  io.save(season_name, saved)
-}
-
-test "`wait` tells of no other season, however it's put there" with scenarios {
-  with_game(started, other: () => BrokenWatch { step: :open }.main(), () => {
-    // With no impostor, it's this older copy, whose week 1 would close just as the real one does.
-    var other = io.read(season_name)
-    impostor = each(Impostor.all.map(kind => some(kind)) + [none])
-    if impostor is some(kind) {
-      fence_all(kind.commands.split(';').map(command => Text(command)), "other")
-    }
-
-    move_clock(25h)
-    if impostor is not none {
-      fence_all(["-f other --as ann say Hello"])
-      other = io.read("other/season")
-    }
-
-    waiter = start_command("wait 2", program: each("main", "unwatched"))
-    expect waiter.wait_for_exit(each(500ms, 1s)) is none
-    put_in_place(other, each(Swap.all))
-    expect waiter.wait_for_exit(3s) == 4 and waiter.stdout() == "" and waiter.stderr() == replaced
-    expect io.read(season_name) == other
-  })
-}
-
-test "`wait` carries on if its own season is put back as it was" with scenarios {
-  with_game(started, other: () => BrokenWatch { step: :open }.main(), () => {
-    waiter = start_command("wait 1", program: each("main", "unwatched"))
-    expect waiter.wait_for_exit(each(100ms, 1s)) is none
-    put_in_place(io.read(season_name), each(Swap.all))
-    fence_all(["--as ann plan 1 rest", "--as bob plan 1 rest"])
-    expect waiter.wait_for_exit(3s) == 0 and waiter.stdout().starts_with("Week 1 was fair.")
-  })
-}
-
-// The weeks are short, so that `wait` ends after a few looks, and each step of it can be tried.
-test "`wait` keeps to the first season that it read, whenever that's replaced" with scenarios {
-  other: List<Text> = ["new --seed 9", "join dan", "join eve", "start", "--as dan say Hello"]
-  with_game(in_rounds_of(40s, one_to_file), () => {
-    fence_all(in_rounds_of(40s, other), "other")
-    if each(false, true) { move_clock(41s) }
-    (result, swapped_out) = interrupt("--as ann wait 2", most_operations: 150, () => {
-      seen = peek(".")
-      io.rename("other/season", season_name)
-      seen
-    })
-
-    // A rename takes no lock, so one that falls just before `wait` saves a week is overwritten. One
-    // that comes once week 2 is saved is too late to matter.
-    is_unaffected = if swapped_out is some(seen) {
-      seen.game.weeks.size == 2 or (seen.is_overdue() and run_command("--as ann").exit_code == 0)
-    } else {
-      true
-    }
-
-    if is_unaffected {
-      expect result.exit_code == 0 and result.stdout.starts_with("Week 2 was wet.\n\nann: ")
-      return
-    }
-
-    // If it only ever read the other season, Ann isn't in it.
-    expect result.stdout == ""
-    expect (result.exit_code, result.stderr) == (4, replaced)
-      or (result.exit_code, result.stderr) == (1, "fence: no gardener has that name\n")
   })
 }

@@ -2,7 +2,7 @@
 // all.
 part of shed
 
-const season_name = "season"
+pub const season_name = "season"
 const draft_prefix = ".season.draft"
 
 // This is set whatever the umask is, so that everyone can read it.
