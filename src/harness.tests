@@ -1,4 +1,6 @@
 // Helpers for the tests that run the real main on a simulated machine.
+import file_details
+import io
 import sim
 import unix
 import server/scenarios { CommandResult, HostProcess, read_file_bytes, run_command }
@@ -39,7 +41,7 @@ pub const started: List<Text> = lobby + ["start"]
 // Ann has filed for week 1, and Bob hasn't.
 pub const ann_has_filed: List<Text> = started + ["--as ann plan 1 sow beans c2"]
 
-// Only Cat has yet to file for week 1. Ann may send her `replacement`, and Cat the `last_plan`.
+// Only Cat has yet to file for week 1. The three commands below are for this scene.
 pub const one_to_file: List<Text> = lobby + [
   "join cat",
   "start",
@@ -49,6 +51,7 @@ pub const one_to_file: List<Text> = lobby + [
 
 pub const replacement = "--as ann plan 1 sow flowers c2, pay bob 1"
 pub const last_plan = "--as cat plan 1 sow pumpkin a1"
+pub const cats_weeks_away = "--as cat ahead 1-3 sow pumpkin a1, pay ann 1"
 
 // The same scene, with weeks of another length than a day.
 pub fn in_rounds_of(round: Duration, setup: [Text]) -> List<Text> {
@@ -97,4 +100,11 @@ pub fn interrupt<T>(
     sim.pause_at_file_operation(operation, 48h, () => run_command(command), _ => meanwhile())
   if operation == most_operations { expect results.1 is none }  // So no operation was left out.
   results
+}
+
+// The lock's mode, or none if it's missing.
+pub const lock_modes: List<Int?> = [0o666, 0o444, 0o000, none]
+
+pub fn set_lock(mode: Int?) {
+  if mode is some(bits) { file_details.chmod(".lock", bits) } else { io.remove(".lock") }
 }

@@ -1,12 +1,12 @@
 // These tests run the real main on a simulated machine.
 import server/scenarios {
-  CommandResult, check_all_or_nothing, check_concurrent, move_clock, read_file_bytes, run_command,
-  start_command, write_file,
+  CommandResult, move_clock, read_file_bytes, run_command, start_command, write_file,
 }
 import ./harness {
-  ann_has_filed, as_stranger, fence, fence_all, gave_way, in_rounds_of, lobby, outcome, refusal,
-  saved_season, started, with_game,
+  ann_has_filed, as_stranger, fence, fence_all, in_rounds_of, lobby, refusal, saved_season, started,
+  with_game,
 }
+import ./probes { told_by_probes }
 import ./weather
 
 test "gardeners join until one of them starts the season" with scenarios {
@@ -28,29 +28,6 @@ test "the folder comes from the option, or else the variable" with scenarios {
     expect run_command("").exit_code == 4 and run_command("-f elsewhere").exit_code == 4
     expect read_file_bytes(".lock") is none
   })
-}
-
-test "a damaged season is reported, and left as it is" (position: u16, flip: u8) with scenarios {
-  with_game(lobby, () => {
-    var saved = saved_season()
-    at = Int(position) % saved.size
-    if flip == 0 { saved.truncate(at) } else { saved[at] ^= flip }
-    write_file("season", saved)
-    expect run_command("join cat").exit_code == 4
-    expect saved_season() == saved
-  })
-}
-
-test "gardeners can join while others join or start" with scenarios {
-  commands = ["join cat", "join dan", "start"]
-  with_game(
-    lobby,
-    () => check_concurrent(each(commands), each(commands), reads: ["status"], busy: gave_way),
-  )
-}
-
-test "whatever fails, a gardener has joined or hasn't" with scenarios {
-  with_game(lobby, () => check_all_or_nothing("join cat", reads: ["status"]))
 }
 
 test "a plan can be replaced until the last one is filed" with scenarios {
@@ -126,58 +103,6 @@ test "two users each speak for the plot that they joined with" with scenarios {
   })
 }
 
-// Each command, with the arguments that might be turned on a plan of Ann's for week 2.
-const probes: List<Text> = [
-  "new",
-  "join eve",
-  "start",
-  "say Hello",
-  "status",
-  "rules",
-  "account",
-  "account 1",
-  "account 2",
-  "wait",
-  "wait 1",
-  "wait 2",
-  "plan 1 hoe a",
-  "plan 3 rest",
-  "plan 2 rest",
-  "plan 2 pick c2",
-  "plan 2 sow flowers c2",
-  "plan 2 pay ann 11",
-  "plan 2 pay ann 1 if flowers c2",
-  "try rest",
-  "try sow pumpkin a2, sow tomato a1",
-  "try pay ann 1 if flowers c2",
-  "try pay ann 11",
-  "ahead",
-  "ahead 1-3 hoe a",
-  "ahead 2-3 rest",
-  "ahead 2-3 pick c2, pay ann 11",
-]
-
-// Lists all that a user is told by each probe, by default another one than Ann. Every probe begins
-// from the same season.
-fn told_by_probes(saved: [u8], name: Str, program: Str = "stranger") -> List<CommandResult> {
-  var told = List<CommandResult>()
-  for probe in probes {
-    write_file("season", saved)
-    command = start_command("{name} {probe}", program: program)
-
-    // Someone who's waiting wakes at each remark.
-    if command.wait_for_exit(10ms) is none {
-      _ = fence("--as ann say Hello")
-      if command.wait_for_exit(1s) is none { command.signal(:kill) }
-    }
-
-    exit_code = command.wait_for_exit(1s) else panic("it has ended or been killed")
-    told.push(CommandResult { exit_code, stdout: command.stdout(), stderr: command.stderr() })
-  }
-
-  told
-}
-
 test "nothing that another user is told depends on what's in an open plan" with scenarios {
   // The other user gardens Bob's plot, if there is one. Cat never files, so the week stays open.
   ring = each("ann bob cat", "cat bob ann", "ann cat")
@@ -234,23 +159,6 @@ test "someone who waits hears nothing of a plan ahead" with scenarios {
     expect waiter.wait_for_exit(1s) is none
     _ = fence("--as bob ahead 1-2 hoe a")
     expect waiter.wait_for_exit(1m) is none and waiter.stdout() == ""
-  })
-}
-
-fn first_word(text: Str) -> Text { text.trim().cut(' ').0 }
-
-test "every command is probed for a leak" with scenarios {
-  with_game([], () => {
-    listed = fence("--help").lines().filter(line => line.starts_with("  ") and line[2].is_letter())
-    expect Set.of(listed.map(first_word)) == Set.of(probes.map(first_word))
-  })
-}
-
-test "every command that uses the folder refuses a sticky one" with scenarios {
-  with_game(ann_has_filed, () => {
-    file_details.chmod(".", 0o1777)
-    command = start_command("--as ann {each(probes.filter(probe => probe != "rules"))}")
-    expect command.wait_for_exit(1s) == 4 and command.stderr().contains("sticky")
   })
 }
 
@@ -407,147 +315,6 @@ test "a last plan from a clock that's far behind doesn't end the season" with sc
     _ = fence("--as bob plan 1 rest")
     move_clock(30 * 24h)
     expect fence("").contains("Week 2 of 12")
-  })
-}
-
-test "someone who can't write to the folder may look, unless a week is waiting to be resolved"
-    with scenarios {
-  with_game(ann_has_filed, () => {
-    file_details.chmod(".", 0o555)
-    expect fence("").contains("Week 1 of 12")
-    move_clock(24h)
-    expect run_command("").exit_code == 4
-  })
-}
-
-test "a player who can't write to the lock can play" with scenarios {
-  with_game(started, () => {
-    file_details.chmod(".lock", 0o444)
-    _ = fence("--as ann plan 1 rest")
-    expect fence("--as bob plan 1 rest").starts_with("You filed last. Week 1 was fair.")
-  })
-}
-
-test "a player who can't even read the lock is told to delete it" with scenarios {
-  with_game(ann_has_filed, () => {
-    file_details.chmod(".lock", 0o000)
-    expect run_command("--as bob plan 1 rest")
-      == refusal(4, "access to the file `.lock` is denied: deleting `.lock` cures that")
-    io.remove(".lock")
-    expect fence("--as bob plan 1 rest").starts_with("You filed last.")
-  })
-}
-
-test "a season that's kept read-only can be read, with its lock or without" with scenarios {
-  with_game(started + ["--as ann plan 1 rest", "--as bob plan 1 rest"], () => {
-    looks = ["account 1", "status", "--as ann try sow beans c1"]
-    answers = looks.map(look => fence(look))
-    saved = saved_season()
-
-    if each(false, true) { io.remove(".lock") } else { file_details.chmod(".lock", 0o444) }
-    file_details.chmod("season", 0o444)
-    file_details.chmod(".", 0o555)
-    names = io.list_names(".")
-
-    expect looks.map(look => fence(look)) == answers
-    expect run_command("--as ann plan 2 rest").exit_code == 4
-    expect saved_season() == saved and io.list_names(".") == names
-  })
-}
-
-test "an onlooker's `wait` outlasts the deadline, until a player resolves the week" with scenarios {
-  with_game(in_rounds_of(3s, started), () => {
-    file_details.chmod(".", 0o555)
-    waiter = start_command("wait 1")
-    expect waiter.wait_for_exit(4s) is none
-    expect run_command("status")
-      == refusal(4, "week 1 is overdue, and needs a player to resolve it")
-
-    file_details.chmod(".", 0o755)
-    _ = fence("status")
-    expect waiter.wait_for_exit(1s) == 0 and waiter.stdout().starts_with("Week 1 was fair.")
-  })
-}
-
-// The lock's mode, or none if it's missing.
-const lock_modes: List<Int?> = [0o666, 0o444, 0o000, none]
-
-fn set_lock(mode: Int?) {
-  if mode is some(bits) { file_details.chmod(".lock", bits) } else { io.remove(".lock") }
-}
-
-fn only_looks(probe: Str) -> Bool {
-  probe == "ahead" or first_word(probe) is "status" | "account" | "wait" | "try" | "rules"
-}
-
-test "an onlooker sees all that a player does, and changes nothing" with scenarios {
-  (lock, probe, weeks_closed) = (each(lock_modes), each(probes), each(none, some(1), some(12)))
-  with_game(lobby, () => {
-    _ = fence("--as ann ahead 3 hoe a")
-    if weeks_closed is some(weeks) {
-      _ = fence("start")
-      move_clock(weeks * 24h + 30s)  // This keeps the time left, in minutes, the same for both.
-      _ = fence("status")
-    }
-
-    set_lock(lock)
-    file_details.chmod(".", 0o555)
-    (saved, names) = (saved_season(), io.list_names("."))
-    onlookers = outcome(start_command("--as ann {probe}"))
-    expect saved_season() == saved and io.list_names(".") == names
-
-    file_details.chmod(".", 0o755)
-    io.remove(".lock")
-    players = outcome(start_command("--as ann {probe}"))
-    if only_looks(probe) { expect onlookers == players }
-    if saved_season() != saved { expect onlookers.0 == 4 and onlookers.1 == "" }
-  })
-}
-
-test "a player is answered alike whatever the lock's mode, or told to delete it" with scenarios {
-  (lock, probe, elapsed) = (each(lock_modes), each(probes), each(30s, 24h + 30s))
-  with_game(ann_has_filed, () => {
-    move_clock(elapsed)
-    saved = saved_season()
-    ends = [some(0o666), lock].map(mode => {
-      write_file("season", saved)
-      set_lock(mode)
-      command = start_command("--as ann {probe}")
-      ended = (outcome(command), saved_season())
-      if command.exit_code() is none { command.signal(:kill) }
-      ended
-    })
-
-    ((exit_code, _, complaint), season_left) = ends[1]
-    if lock == 0o000 and complaint.contains("deleting `.lock`") {
-      expect exit_code == 4 and season_left == saved
-    } else {
-      expect ends[1] == ends[0]
-    }
-  })
-}
-
-test "while a week is overdue, an onlooker is told so, or waits as a player would" with scenarios {
-  (lock, probe) = (each(lock_modes), each(probes.filter(probe => probe is not "new" | "rules")))
-  with_game(ann_has_filed, () => {
-    move_clock(24h + 30s)
-    set_lock(lock)
-    file_details.chmod(".", 0o555)
-    onlooker = start_command("--as ann {probe}")
-    if first_word(probe) != "wait" {
-      expect outcome(onlooker)
-        == (4, "", "fence: week 1 is overdue, and needs a player to resolve it\n")
-      return
-    }
-
-    expect outcome(onlooker) == (none, "", "")
-    file_details.chmod(".", 0o755)
-    io.remove(".lock")
-    player = start_command("--as ann {probe}")
-    expect outcome(player) == outcome(onlooker)
-    fence_all(["--as bob say Hello", "--as ann plan 2 rest", "--as bob plan 2 rest"])
-
-    expect outcome(player) == outcome(onlooker) and onlooker.exit_code() == 0
   })
 }
 
