@@ -1,8 +1,8 @@
 import random
+import ./calendar { Weeks }
 import ./garden { Bed, Plant, Plot, Weeds }
 import ./plans { Plan }
 import ./samples { RingSize }
-import ./ahead
 
 test "a fence bed is told of the neighbor on its own side" {
   names: [Text] = ["ann", "bob", "cat"]
@@ -218,11 +218,7 @@ fn checked_tries(seed: Int, size: RingSize) -> Text {
 
     // No try changes as the plans and the plans ahead come in.
     for seat in seats(game) {
-      game.plan_ahead(
-        seat,
-        ahead.Weeks { first: week, last: week },
-        samples.any_plan(edit chance, size),
-      )
+      game.plan_ahead(seat, Weeks { first: week, last: week }, samples.any_plan(edit chance, size))
     }
 
     for seat in seats(game) {

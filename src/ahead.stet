@@ -3,26 +3,10 @@
 import ./deals { Payment }
 import ./garden { Column, Plot, Spot }
 import ./plans { Job, Plan }
-import ./show { season_weeks }
 import ./weather { Weather }
 
 // There's room for more than a week has time for, since some may be skipped.
 pub const most_jobs = 8
-
-pub data Weeks { first: Int, last: Int } where 1 <= first <= last <= season_weeks
-
-pub Weeks is Shown, FromText {
-  misfit = "has to be a week or a range of weeks from 1 to 12, such as 5 or 5-7"
-
-  fn text(self) -> Text { "{@first}-{@last}" }
-
-  fn read(text: Str) -> Weeks? {
-    (start, end) = text.cut('-')
-    first = try start.parse_digits(10)
-    last = try (end else start).parse_digits(10)
-    if 1 <= first <= last <= season_weeks { Weeks { first, last } } else { none }
-  }
-}
 
 pub table Reason | words: Str {
   no_time        | "no time"

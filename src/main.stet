@@ -9,7 +9,7 @@ import terminal
 import unix { Process }
 import zone
 import ./account
-import ./ahead { Weeks }
+import ./calendar { WeekNumber, Weeks }
 import ./garden { Plot }
 import ./map
 import ./notation
@@ -17,7 +17,7 @@ import ./plans
 import ./roster { Gardener, Name, Seat }
 import ./season { Remark, Round, Season }
 import ./shed { Snapshot }
-import ./show { season_weeks }
+import ./show
 import ./status
 import ./waiting
 
@@ -105,7 +105,6 @@ type Command =
   | wait(week: WeekNumber?)             // listen until a week resolves, by default the open one
   | rules                               // explain how to play
 
-type WeekNumber = Int where 1 <= it <= season_weeks
 type Words = List<Text> where it.size > 0
 type Jobs = List<Text>  // There are none if `ahead` is only to list.
 type Remarks = List<Remark> where it.size > 0

@@ -2,6 +2,7 @@
 import server/scenarios {
   CommandResult, move_clock, read_file_bytes, run_command, start_command, write_file,
 }
+import ./ahead
 import ./harness {
   ann_has_filed, as_stranger, fence, fence_all, in_rounds_of, lobby, refusal, saved_season, started,
   with_game,

@@ -1,7 +1,7 @@
 // Whole seasons of random play. The fingerprints in rules.tests are taken from these, so add a new
 // kind of sample beside them, and leave these as they are.
 import random
-import ./ahead { Weeks }
+import ./calendar { Weeks }
 import ./deals { Condition, Payment }
 import ./garden { Crop, Spot }
 import ./plans { Job, Plan }

@@ -3,13 +3,14 @@
 part arrivals
 
 import bytes { Bytes }
-import ./ahead { Fitted, Skip, Weeks }
+import ./ahead { Fitted, Skip }
+import ./calendar { Weeks, season_weeks }
 import ./deals
 import ./garden { Plot }
 import ./growth
 import ./plans { Plan, Problem }
 import ./roster { Gardener, Seat }
-import ./show { Entry, season_weeks }
+import ./show { Entry }
 import ./show_rules
 import ./weather { Sky, Weather }
 import ./week { Report }

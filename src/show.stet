@@ -1,9 +1,8 @@
 // The village show, which ends the season and decides who won.
+import ./calendar { season_weeks }
 import ./garden { Plot }
 import ./growth
 import ./show_rules { earnings }
-
-pub const season_weeks = 12
 
 pub const prize_pounds = 45
 pub const rosette_coins = 25

@@ -1,10 +1,10 @@
 // How things stand: the weather, the deadline and who has filed.
 import zone { Zone }
+import ./calendar { season_weeks }
 import ./notation
 import ./plans { Plan }
 import ./roster { Seat }
 import ./season { Notice, Season }
-import ./show { season_weeks }
 import ./weather { Weather }
 
 table forecast(weather: Weather) -> Str {
