@@ -108,3 +108,7 @@ pub const lock_modes: List<Int?> = [0o666, 0o444, 0o000, none]
 pub fn set_lock(mode: Int?) {
   if mode is some(bits) { file_details.chmod(".lock", bits) } else { io.remove(".lock") }
 }
+
+pub fn replay_line(seed: Int) -> Text {
+  "To replay this season's weather and weeds, use `fence new --seed {seed}`.\n"
+}

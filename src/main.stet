@@ -5,16 +5,13 @@ import file_details
 import io
 import settings
 import system
-import terminal
 import unix { Process }
-import zone
 import ./account
 import ./calendar { WeekNumber, Weeks }
-import ./garden { Plot }
-import ./map
 import ./notation
+import ./pages
 import ./plans
-import ./roster { Gardener, Name, Seat }
+import ./roster { Gardener, Name, Seat, my_seat }
 import ./season { Remark, Round, Season }
 import ./shed { Snapshot }
 import ./show
@@ -137,16 +134,12 @@ fn join(folder: Path, name: Name) -> Text {
 }
 
 fn start(folder: Path, name: Text?) -> Text {
-  visit = shed.update(folder, (edit game, now) => {
-    _ = my_seat(game, name) catch :which_one {}  // Any of a user's plots will do.
+  snapshot = shed.update(folder, (edit game, now) => {
+    _ = my_seat(game.gardeners, name) catch :which_one {}  // Any of a user's plots will do.
     game.start(now)
   })
 
-  overview(visit, name)
-}
-
-fn my_seat(game: Season, name: Text?) -> Seat {
-  roster.seat_of(game.gardeners, Process.user(), name)
+  pages.overview(snapshot, name)
 }
 
 // `counted` is the plan that stood when the week closed, or what was left of a plan ahead.
@@ -173,7 +166,7 @@ fn too_late(game: Season, seat: Seat, week: Int) -> Late {
 }
 
 // `is_repeat` is true if the week had already closed with this very plan.
-data Receipt { visit: Snapshot, is_repeat: Bool }
+data Receipt { snapshot: Snapshot, is_repeat: Bool }
 
 // A plan names its week, so that one that's late can't be taken for the next week's.
 fn file_plan(folder: Path, name: Text?, week: WeekNumber, text: Str) -> Receipt {
@@ -184,16 +177,16 @@ fn file_plan(folder: Path, name: Text?, week: WeekNumber, text: Str) -> Receipt 
   // Nobody is told that a plan was taken, or that it counted, unless the season in the folder has
   // it.
   claim if succeeds {
-    last shed.visit returned visit
-      and visit == result.visit
+    last shed.visit returned snapshot
+      and snapshot == result.snapshot
       and last my_seat returned seat
       and last notation.read_plan(text, _) returned plan
-      and visit.game.own_plan(seat, week) == plan
+      and snapshot.game.own_plan(seat, week) == plan
   }
 
   var is_repeat = false
-  visit = shed.update(folder, (edit game, now) => {
-    seat = my_seat(game, name)
+  snapshot = shed.update(folder, (edit game, now) => {
+    seat = my_seat(game.gardeners, name)
     plan = notation.read_plan(text, game.names())
     game.file(seat, week, plan, now) catch season.Refusal.late {
       // Someone whose program died before it could answer has to be able to try again.
@@ -202,17 +195,20 @@ fn file_plan(folder: Path, name: Text?, week: WeekNumber, text: Str) -> Receipt 
     }
   })
 
-  Receipt { visit, is_repeat }
+  Receipt { snapshot, is_repeat }
 }
 
 fn answer_plan(receipt: Receipt, name: Text?, week: WeekNumber) -> Text {
-  game = receipt.visit.game
+  game = receipt.snapshot.game
   if receipt.is_repeat {
     return "Week {week} has closed, and that's the plan that counted.\n"
   }
 
-  if week < game.next_week() { return "You filed last. " + news(receipt.visit, week, name) }
-  status.own_plan(game, my_seat(game, name)) + status.waiting_for(game)
+  if week < game.next_week() {
+    return "You filed last. " + pages.news(receipt.snapshot, week, name)
+  }
+
+  status.own_plan(game, my_seat(game.gardeners, name)) + status.waiting_for(game)
 }
 
 fn try_plan(folder: Path, name: Text?, text: Str) -> Text {
@@ -220,7 +216,7 @@ fn try_plan(folder: Path, name: Text?, text: Str) -> Text {
   claim never uses files except [shed.look]
 
   game = shed.look(folder).game
-  seat = my_seat(game, name)
+  seat = my_seat(game.gardeners, name)
   account.of_try(game, seat, notation.read_plan(text, game.names()))
 }
 
@@ -228,17 +224,17 @@ fn leave_plan(folder: Path, name: Text?, weeks: Weeks, text: Str) -> Snapshot {
   // Nobody is told that a plan ahead was left unless the season in the folder has it, for each
   // week.
   claim if succeeds {
-    last shed.visit returned visit
-      and visit == result
+    last shed.visit returned snapshot
+      and snapshot == result
       and last my_seat returned seat
       and last notation.read_plan(text, _) returned plan
       and every week in weeks.first..=weeks.last {
-        (visit.game.own_plan_ahead(seat, week) else plans.Plan {}) == plan
+        (snapshot.game.own_plan_ahead(seat, week) else plans.Plan {}) == plan
       }
   }
 
   shed.update(folder, (edit game, _) => {
-    seat = my_seat(game, name)
+    seat = my_seat(game.gardeners, name)
 
     // The visit has already closed each week whose deadline has come.
     if weeks.first < game.next_week() { fail too_late(game, seat, weeks.first) }
@@ -252,45 +248,10 @@ fn leave_plan(folder: Path, name: Text?, weeks: Weeks, text: Str) -> Snapshot {
   })
 }
 
-fn plans_ahead(visit: Snapshot, name: Text?) -> Text {
-  status.own_plans_ahead(visit.game, my_seat(visit.game, name))
-}
-
-fn map_of(game: Season, plots: [Plot]) -> Text {
-  map.draw(plots, game.names(), terminal.palette(:output))
-}
-
-fn week_ahead(visit: Snapshot, deadline: Moment, name: Text?) -> Text {
-  // The deadline is printed with its zone's name, so it's still right in UTC.
-  here = zone.local(system.time_zone()) catch zone.UnknownZone(_) { zone.Zone.new_utc() }
-  text = status.open_week(visit.game, deadline, visit.now, here)
-  seat = my_seat(visit.game, name) catch :not_joined | :which_one { return text }
-  text + status.own_plan(visit.game, seat)
-}
-
-fn overview(visit: Snapshot, name: Text?) -> Text {
-  game = visit.game
-  talk = status.talk(game, game.next_week())
-  if not game.has_started() { return status.lobby(game) + talk }
-
-  outlook = if game.deadline is some(end) {
-    week_ahead(visit, end, name)
-  } else {
-    account.of_show(game)
-  }
-
-  map_of(game, game.plots) + "\n" + outlook + talk
-}
-
 fn say(folder: Path, name: Text?, words: Remarks) -> Text {
   remark = Remark(words.join(" "))
-  game = shed.update(folder, (edit game, _) => game.say(my_seat(game, name), remark)).game
+  game = shed.update(folder, (edit game, _) => game.say(my_seat(game.gardeners, name), remark)).game
   status.talk(game, game.next_week()).trim_start()
-}
-
-// What a gardener reads when a week has just resolved.
-fn news(visit: Snapshot, week: Int, name: Text?) -> Text {
-  account.of_week(visit.game, week) + status.talk(visit.game, week) + "\n" + overview(visit, name)
 }
 
 // With no week, it waits for whatever comes next: the season's start or the open week's end.
@@ -299,15 +260,15 @@ fn wait(folder: Path, name: Text?, chosen: WeekNumber?) -> Text {
   claim before status.notice_line(game, _) { waiting.follows_all_seen(game) }
   claim before status.talk(game, _) { waiting.follows_all_seen(game) }
   claim before account.of_week(game, _) { waiting.follows_all_seen(game) }
-  claim before overview(visit, _) { waiting.follows_all_seen(visit.game) }
+  claim before pages.overview(snapshot, _) { waiting.follows_all_seen(snapshot.game) }
 
   first = shed.peek(folder)
-  if name is not none { _ = my_seat(first.game, name) }
+  if name is not none { _ = my_seat(first.game.gardeners, name) }
 
   awaits_start = chosen is none and not first.game.has_started()
   week = chosen else first.game.week_at(first.now)
   var heard = first.game.notices.size
-  visit = waiting.watch(folder, first.game, game => {
+  snapshot = waiting.watch(folder, first.game, game => {
     for index in heard..game.notices.size {
       Console.print(status.notice_line(game, game.notices[index]).trim())
     }
@@ -316,21 +277,7 @@ fn wait(folder: Path, name: Text?, chosen: WeekNumber?) -> Text {
     if awaits_start { game.has_started() } else { week < game.next_week() }
   })
 
-  if awaits_start { overview(visit, name) } else { news(visit, week, name) }
-}
-
-type Unresolved {}
-
-Unresolved is Shown {
-  fn text(self) -> Text { "there's no account until the week has resolved" }
-}
-
-fn past_week(game: Season, chosen: WeekNumber?) -> Text {
-  week = chosen else game.weeks.size
-  if not (1 <= week <= game.weeks.size) { fail Unresolved {} }
-
-  plots = game.weeks[week - 1].reports.map(report => report.plot())
-  account.of_week(game, week) + status.talk(game, week) + "\n" + map_of(game, plots)
+  if awaits_start { pages.overview(snapshot, name) } else { pages.news(snapshot, week, name) }
 }
 
 fn run(options: Options, folder: Path) -> Text {
@@ -341,13 +288,14 @@ fn run(options: Options, folder: Path) -> Text {
     :start => start(folder, name)
     :plan(week, jobs) => answer_plan(file_plan(folder, name, week, jobs.join(" ")), name, week)
     :try(jobs) => try_plan(folder, name, jobs.join(" "))
-    :ahead(some(weeks), jobs) => plans_ahead(leave_plan(folder, name, weeks, jobs.join(" ")), name)
-    :ahead(none, _) => plans_ahead(shed.look(folder), name)
+    :ahead(some(weeks), jobs) =>
+      pages.plans_ahead(leave_plan(folder, name, weeks, jobs.join(" ")).game, name)
+    :ahead(none, _) => pages.plans_ahead(shed.look(folder).game, name)
     :say(words) => say(folder, name, words)
     :wait(week) => wait(folder, name, week)
     :rules => rules
-    :status => overview(shed.look(folder), name)
-    :account(week) => past_week(shed.look(folder).game, week)
+    :status => pages.overview(shed.look(folder), name)
+    :account(week) => pages.past_week(shed.look(folder).game, week)
   }
 }
 
@@ -370,7 +318,7 @@ fn main() -> u8 {
 
   output = run(options, folder) catch failure {
     return match failure {
-      season.Refusal(_) | roster.NoSeat(_) | plans.Problem(_) | Unresolved(_) =>
+      season.Refusal(_) | roster.NoSeat(_) | plans.Problem(_) | pages.Unresolved(_) =>
         complain(:refused, "{failure}")
       notation.Misreading(_) => complain(:misused, "{failure}")
       Late(_) => complain(:late, "{failure}")

@@ -1,5 +1,6 @@
 // Who gardens which plot, and which user of the machine may speak for them.
 import unicode
+import unix { Process }
 
 // A name is one word, so that a plan can use it, and has nothing that a terminal would act on.
 pub type Name = Text where is_name(it), "has to be one word of letters, digits, - or _"
@@ -58,4 +59,9 @@ pub fn seat_of(gardeners: [Gardener], user: Int, name: Text?) -> Seat {
 
   if gardeners.count(gardener => gardener.user == user) > 1 { fail NoSeat.which_one }
   Seat { plot: gardeners.find_where(gardener => gardener.user == user) else fail NoSeat.not_joined }
+}
+
+// The seat of whoever is running the command. `name` is their `--as`.
+pub fn my_seat(gardeners: [Gardener], name: Text?) -> Seat {
+  seat_of(gardeners, Process.user(), name)
 }
