@@ -1,20 +1,18 @@
-// The command line.
+// Where the program begins, and the claims that every command has to keep. Stet only takes those in
+// this file. The command line is in command_line.stet.
 import bytes
 import cli
 import file_details
 import io
-import settings
-import system
 import unix { Process }
-import ./calendar { WeekNumber, Weeks }
+import ./command_line
 import ./commands
-import ./notation
-import ./pages
-import ./plans
-import ./roster { Name, Seat }
-import ./season { Remark, Round, Season }
+import ./roster { Seat }
+import ./season { Season }
 import ./shed
 import ./show
+
+fn main() -> u8 { command_line.run() }
 
 // No command replaces the season with one that has lost or altered a resolved week.
 claim before shed.replace_season(_, was, now) inside shed.visit, shed.create {
@@ -72,96 +70,10 @@ claim never uses Season.file except [commands.file_plan]
 
 // A seed that wasn't chosen is one of too many to try against the weeks so far, all equally likely.
 claim before Season.new(seed, _) {
-  (any cli.read<Options> returned options {
+  (any cli.read<command_line.Options> returned options {
     options.command is some(:new(setup)) and setup.seed == seed
   }) or (last Random.below(choices) returned seed and choices >= 1_000_000_000_000_000_000)
 }
 
 // No rosette is awarded but by the season, which proves that it took a neighbor's flowers.
 claim never uses show.judge except [Season.entries]
-
-// Over the Garden Fence, a gardening game for neighbors who share a folder.
-data Options {
-  folder: cli.File?,  // the shared folder, if it isn't $FENCE_FOLDER or the current one
-  gardener: Text?,    // who you are, if you have several plots
-  command: Command?,
-}
-
-type Command =
-  | new(Setup)                          // begin a season in the folder
-  | join(name: Name)                    // take a plot
-  | start                               // open the first week, once everyone has joined
-  | plan(week: WeekNumber, job: Words)  // file your plan for a week, or replace it
-  | try(job: Words)                     // see what a plan would do this week, without filing it
-  | ahead(weeks: Weeks?, job: Jobs)     // leave a plan for weeks away, or list yours
-  | say(word: Remarks)                  // tell your neighbors something
-  | status                              // show the map, the weather and who has filed (the default)
-  | account(week: WeekNumber?)          // show what happened in a week, by default the latest
-  | wait(week: WeekNumber?)             // listen until a week resolves, by default the open one
-  | rules                               // explain how to play
-
-type Words = List<Text> where it.size > 0
-type Jobs = List<Text>  // There are none if `ahead` is only to list.
-type Remarks = List<Remark> where it.size > 0
-
-data Setup {
-  round: Round = 24h,  // how long each week stays open
-  seed: Int?,          // repeat another season's weather and weeds
-}
-
-Options is cli.Cli {
-  folder as "-f --folder DIR", gardener as "--as NAME", command as "COMMAND"
-}
-
-Setup is cli.Cli { round as "--round TIME" }
-
-const rules: Str = embed "../RULES.txt"
-
-fn run(options: Options, folder: Path) -> Text {
-  name = options.gardener
-  match options.command else :status {
-    :new(setup) => commands.begin_season(folder, setup.seed, setup.round)
-    :join(new_name) => commands.join(folder, new_name)
-    :start => commands.start(folder, name)
-    :plan(week, words) => commands.plan_week(folder, name, week, words.join(" "))
-    :try(words) => commands.try_plan(folder, name, words.join(" "))
-    :ahead(some(weeks), words) => commands.plan_ahead(folder, name, weeks, words.join(" "))
-    :ahead(none, _) => pages.plans_ahead(shed.look(folder).game, name)
-    :say(words) => commands.say(folder, name, Remark(words.join(" ")))
-    :wait(week) => commands.wait(folder, name, week)
-    :rules => rules
-    :status => pages.overview(shed.look(folder), name)
-    :account(week) => pages.past_week(shed.look(folder).game, week)
-  }
-}
-
-table Exit | code: u8 {
-  refused  | 1
-  misused  | 2
-  late     | 3
-  trouble  | 4
-}
-
-fn complain(exit: Exit, message: Str) -> u8 {
-  io.report(exit.code, "fence: {system.unquoted_line(message)}")
-}
-
-fn main() -> u8 {
-  options = cli.read<Options>("fence") catch e { return cli.report(e) }
-  folder = (options.folder?.path() else settings.path("FENCE_FOLDER") else ".") catch e {
-    return complain(:misused, "{e}")
-  }
-
-  output = run(options, folder) catch failure {
-    return match failure {
-      season.Refusal(_) | roster.NoSeat(_) | plans.Problem(_) | pages.Unresolved(_) =>
-        complain(:refused, "{failure}")
-      notation.Misreading(_) => complain(:misused, "{failure}")
-      commands.Late(_) => complain(:late, "{failure}")
-      shed.Trouble(_) | io.Error(_) => complain(:trouble, "{failure}")
-    }
-  }
-
-  Console.print(output.trim_end())
-  0
-}

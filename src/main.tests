@@ -1,8 +1,5 @@
 // These tests run the real main on a simulated machine.
-import server/scenarios {
-  CommandResult, move_clock, read_file_bytes, run_command, start_command, write_file,
-}
-import ./ahead
+import server/scenarios { CommandResult, move_clock, run_command, start_command, write_file }
 import ./harness {
   ann_has_filed, as_stranger, fence, fence_all, in_rounds_of, lobby, refusal, replay_line,
   saved_season, started, with_game,
@@ -19,15 +16,6 @@ test "gardeners join until one of them starts the season" with scenarios {
     expect run_command("--as dan start") == refusal(1, "no gardener has that name")
     expect fence("start").contains("Week 1")
     expect run_command("join cat") == refusal(1, "the season has already started")
-  })
-}
-
-test "the folder comes from the option, or else the variable" with scenarios {
-  with_game(["new --folder lane"], () => {
-    _ = fence("FENCE_FOLDER=lane join ann")
-    expect fence("FENCE_FOLDER=elsewhere -f lane").contains("ann")
-    expect run_command("").exit_code == 4 and run_command("-f elsewhere").exit_code == 4
-    expect read_file_bytes(".lock") is none
   })
 }
 
@@ -173,19 +161,6 @@ test "what's said over the fence is shown that week, and then in its account" wi
 
     expect fence("--as bob plan 1 rest").contains(talk) and fence("account").contains(talk)
     expect not fence("").contains("Deal")
-  })
-}
-
-test "the rules need no season, and their sample plans can be filed" with scenarios {
-  with_game(lobby, () => {
-    lines = fence("-f nowhere rules").lines().map(line => Text(line.trim()))
-    samples = lines.filter(line => line.starts_with("fence plan 1 ") or line.starts_with("pay "))
-    expect samples.size == 4
-
-    _ = fence("start")
-    for sample in samples {
-      _ = fence("--as ann plan 1 {sample.trim_prefix("fence plan 1 ")}")
-    }
   })
 }
 
@@ -556,15 +531,6 @@ test "a late command is told what was left of the plan ahead" with scenarios {
   })
 }
 
-test "the rules' sample plan ahead can be left, and they give every reason to skip" with scenarios {
-  with_game(lobby, () => {
-    text = fence("rules")
-    sample = text.lines().first_where(line => line.starts_with("    fence ahead ")) else ""
-    expect fence("--as ann {sample.trim_prefix("    fence ")}").lines().size == 3
-    expect ahead.Reason.all.all(reason => text.contains("\n  {reason.words}  "))
-  })
-}
-
 test "a plan can be tried before the start" with scenarios {
   with_game(lobby, () => {
     plan = "sow beans c1, sow flowers c3, sow lettuce b1, sow pumpkin a2, pay bob 3"
@@ -696,18 +662,5 @@ test "a try first closes each week that's overdue, until the season is over" wit
     }
 
     expect run_command("--as ann try hoe d").exit_code == 2
-  })
-}
-
-test "the rules' sample try works" with scenarios {
-  with_game(lobby, () => {
-    sample = fence("rules").lines().first_where(line => line.starts_with("    fence try ")) else ""
-    expect fence("--as ann {sample.trim_prefix("    fence ")}").lines() == [
-      "Trying week 1: sow tomato c1, pay bob 3",
-      "  c1 tomato: +4, now 4",
-      "  paid bob 3 coins",
-      "  ended the week with 7 coins",
-      "Nothing was filed.",
-    ]
   })
 }
