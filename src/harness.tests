@@ -37,6 +37,7 @@ pub const gave_way: List<Text> = ["holding the folder"]
 // wet.
 pub const lobby: List<Text> = ["new --seed 1", "join ann", "join bob"]
 pub const started: List<Text> = lobby + ["start"]
+pub const hourly_weeks = in_rounds_of(1h, started)
 
 // Ann has filed for week 1, and Bob hasn't.
 pub const ann_has_filed: List<Text> = started + ["--as ann plan 1 sow beans c2"]
