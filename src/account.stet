@@ -133,18 +133,14 @@ pub fn of_week(game: Season, week: Int) -> Text {
   require 1 <= week <= game.weeks.size
 
   names = game.names()
-  reports = game.weeks[week - 1].reports
+  past = game.weeks[week - 1]
   var text = "Week {week} was {game.sky(week).weather.name}.\n"
-  for plot, report in reports {
-    plan = report.plan.map(filed => notation.plan_text(filed, names)) else "filed no plan"
-    if game.weeks[week - 1].skipped_by(plot) is some(skipped) {
-      text.add("\n{names[plot]} (planned ahead): {plan}\n")
-      for skip in skipped { text.add("  skipped {notation.skip_text(skip, names)}\n") }
-    } else {
-      text.add("\n{names[plot]}: {plan}\n")
-    }
-
-    text.add(plot_news(reports, plot, names))
+  for plot, report in past.reports {
+    plan = report.plan.map(counted => notation.plan_text(counted, names)) else "filed no plan"
+    mark = if past.was_planned_ahead(plot) { " (planned ahead)" } else { "" }
+    text.add("\n{names[plot]}{mark}: {plan}\n")
+    for skip in past.skipped_by(plot) { text.add("  skipped {notation.skip_text(skip, names)}\n") }
+    text.add(plot_news(past.reports, plot, names))
   }
 
   text

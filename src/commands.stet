@@ -101,7 +101,7 @@ fn too_late(game: Season, seat: Seat, week: Int) -> Late {
   Late {
     week,
     counted: game.own_plan(seat, week).map(plan => notation.plan_text(plan, game.names())),
-    was_ahead: game.weeks[week - 1].skipped_by(seat.plot) is not none,
+    was_ahead: game.weeks[week - 1].was_planned_ahead(seat.plot),
   }
 }
 

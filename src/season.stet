@@ -23,12 +23,17 @@ pub type Round = Duration where 1s <= it <= 365 * 24h, "has to be from a second 
 pub data Week {
   closed: Moment,
   reports: List<Report>,
-  // By plot. It's empty for a week that closed under rules 1.
+  // By plot, and none unless its plan ahead counted. It's empty for a week that closed under
+  // rules 1.
   skipped: List<List<Skip>?> = [],
 }
 
-// If a plot's plan ahead counted, this is what was skipped, and its report's plan is what was left.
-pub fn Week.skipped_by(self, plot: Size) -> List<Skip>? { try @skipped.get(plot) }
+// Whether a plot's plan ahead counted. Its report's plan is then what was left of that.
+pub fn Week.was_planned_ahead(self, plot: Size) -> Bool { @skipped.get(plot) is some(some(_)) }
+
+pub fn Week.skipped_by(self, plot: Size) -> [Skip] {
+  if @skipped.get(plot) is some(some(skipped)) { skipped } else { [] }
+}
 
 // Something said over the fence. It goes to other people's terminals, so it can't control them.
 pub type Remark = Text where is_printable(it), "has to be one line of text"
@@ -205,6 +210,8 @@ pub fn Season.own_plan_ahead(self, seat: Seat, week: Int) -> Plan? {
 pub fn Season.plan_ahead(edit self, seat: Seat, weeks: Weeks, plan: Plan) {
   require seat.plot < @gardeners.size
   proved require @next_week() <= weeks.first and plan.pays_within(@gardeners.size)
+
+  // The 8 is RULES.txt's. It's written out so that a slip in `ahead.most_jobs` can't change both.
   claim succeeds == (plan.jobs.size <= 8)
 
   // All of its weeks change or none does, and nothing else. So it isn't filing.

@@ -13,7 +13,7 @@ pub inline fn watch(path: Path, first: Season, is_done: fn(Season) -> Bool) -> S
   var latest = first
 
   loop {
-    invariant season.is_same_season(first, latest) and follows_all_seen(latest)
+    invariant latest.continues(first) and follows_all_seen(latest)
 
     seen = look_again(path, edit latest) catch Trouble.busy { continue }
     if not seen.is_overdue() and is_done(seen.game) { return seen }
@@ -22,8 +22,8 @@ pub inline fn watch(path: Path, first: Season, is_done: fn(Season) -> Bool) -> S
 }
 
 pub spec fn follows_all_seen(game: Season) -> Bool {
-  (every shed.peek returned seen { season.is_same_season(seen.game, game) })
-    and every shed.visit returned seen { season.is_same_season(seen.game, game) }
+  (every shed.peek returned seen { game.continues(seen.game) })
+    and every shed.visit returned seen { game.continues(seen.game) }
 }
 
 // Reads the season, which has to follow `latest`, and resolves any week that's overdue. An onlooker

@@ -7,7 +7,8 @@ pub fn Season.try_plan(self, seat: Seat, plan: Plan) -> List<Report> {
   require seat.plot < @gardeners.size
   proved require plan.pays_within(@gardeners.size)
 
-  // It takes the plans that `file` does, for as long as there's a week left.
+  // It takes the plans that `file` does, for as long as there's a week left. The 12 is RULES.txt's.
+  // It's written out so that a slip in `season_weeks` can't change both.
   claim (fails Refusal.over) == (@weeks.size == 12)
   claim succeeds == (@weeks.size < 12 and plan.is_workable(@plots[seat.plot]))
   claim if fails Problem(problem) { plan.problem(@plots[seat.plot]) == problem }
