@@ -7,6 +7,7 @@ pub data Condition { crop: Crop, spot: Spot, is_wanted: Bool }
 
 pub data Payment { to: Size, coins: Size, condition: Condition? = none }
 
+// This is the code that decides. Its spec is `rules_say_due`.
 fn Payment.is_due(self, dug: [Plot]) -> Bool {
   condition = @condition else return true
   dug[@to].bed(condition.spot).holds(condition.crop) == condition.is_wanted
@@ -23,8 +24,9 @@ pub spec fn Condition.is_met_by(self, bed: Bed) -> Bool {
   if bed.plant is some(plant) and plant.crop == @crop { @is_wanted } else { not @is_wanted }
 }
 
-// Whether a payment's terms are met, going by the plots as the jobs left them.
-pub spec fn is_owed(payment: Payment, dug: [Plot]) -> Bool {
+// The spec of `Payment.is_due`: whether a payment's terms are met, going by the plots as the jobs
+// left them.
+pub spec fn rules_say_due(payment: Payment, dug: [Plot]) -> Bool {
   if payment.condition is some(terms) {
     payment.to < dug.size and terms.is_met_by(dug[payment.to].bed(terms.spot))
   } else {
@@ -91,7 +93,7 @@ pub fn settle(purses: [Int], due: [List<Payment>]) -> List<Int> {
 
 pub fn falling_due(payments: [Payment], dug: [Plot]) -> List<Payment> {
   claim total(result) <= total(payments)
-  claim result == payments.filter(payment => is_owed(payment, dug))
+  claim result == payments.filter(payment => rules_say_due(payment, dug))
 
   payments.filter(payment => payment.is_due(dug))
 }

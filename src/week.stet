@@ -70,13 +70,13 @@ pub spec fn grows_slowly(beds: [BedWeek]) -> Bool {
   }
 }
 
-pub spec fn can_cover(plot: Plot, filed: Plan?) -> Bool {
-  plot.coins >= if filed is some(plan) { deals.total(plan.payments) } else { 0 }
+pub spec fn can_cover(plot: Plot, counted: Plan?) -> Bool {
+  plot.coins >= if counted is some(plan) { deals.total(plan.payments) } else { 0 }
 }
 
-pub spec fn can_all_be_carried_out(plots: [Plot], filed: [Plan?]) -> Bool {
-  filed.size == plots.size and every plot in 0..plots.size {
-    if filed[plot] is some(plan) {
+pub spec fn can_all_be_carried_out(plots: [Plot], counted: [Plan?]) -> Bool {
+  counted.size == plots.size and every plot in 0..plots.size {
+    if counted[plot] is some(plan) {
       plan.is_workable(plots[plot]) and plan.pays_within(plots.size)
     }
   }
@@ -90,40 +90,42 @@ pub spec fn Report.has_jobs_done(self, plan: Plan, plot: Plot) -> Bool {
   }
 }
 
-// Whether a payment's terms were met, going by the payee's own report.
-pub spec fn is_due(payment: Payment, reports: [Report]) -> Bool {
+// The spec of a payment that fell due, going by the payee's own report. It lets a claim speak of a
+// week's result alone, and `resolve` proves that it agrees with `deals.rules_say_due`.
+pub spec fn reports_say_due(payment: Payment, reports: [Report]) -> Bool {
   terms = payment.condition else return true
   payment.to < reports.size and terms.is_met_by(reports[payment.to].beds[Int(terms.spot)].before)
 }
 
 // The plots as the jobs leave them.
-spec fn dug_by(plots: [Plot], filed: [Plan?]) -> [Plot] {
-  require can_all_be_carried_out(plots, filed)
+spec fn dug_by(plots: [Plot], counted: [Plan?]) -> [Plot] {
+  require can_all_be_carried_out(plots, counted)
 
-  List.filled_by(plots.size, plot => (filed[plot] else Plan {}).dig(plots[plot]).plot)
+  List.filled_by(plots.size, plot => (counted[plot] else Plan {}).dig(plots[plot]).plot)
 }
 
-// `filed` is in the order of the plots, and says nothing of who filed when.
-pub fn resolve(plots: [Plot], filed: [Plan?], sky: Sky) -> List<Report> {
-  require filed.size == plots.size
-  proved require can_all_be_carried_out(plots, filed)
-  claim result.map(report => report.plan) == filed
+// `counted` has each plot's plan, whether it was counted or is what's left of a plan ahead. It's in
+// the order of the plots, and says nothing of who filed when.
+pub fn resolve(plots: [Plot], counted: [Plan?], sky: Sky) -> List<Report> {
+  require counted.size == plots.size
+  proved require can_all_be_carried_out(plots, counted)
+  claim result.map(report => report.plan) == counted
 
   // Only sales bring in coins, and nobody who could afford their plan ends up in debt.
   claim result.sum(report => report.coins)
     == plots.sum(plot => plot.coins) + result.sum(report => report.sales())
   claim every plot in 0..plots.size {
-    if can_cover(plots[plot], filed[plot]) { result[plot].coins >= 0 }
+    if can_cover(plots[plot], counted[plot]) { result[plot].coins >= 0 }
   }
 
   // Each plan is carried out whole.
   claim every plot in 0..plots.size {
-    result[plot].has_jobs_done(filed[plot] else Plan {}, plots[plot])
+    result[plot].has_jobs_done(counted[plot] else Plan {}, plots[plot])
   }
 
   claim every plot in 0..plots.size {
     result[plot].paid
-      == (filed[plot] else Plan {}).payments.filter(payment => is_due(payment, result))
+      == (counted[plot] else Plan {}).payments.filter(payment => reports_say_due(payment, result))
   }
 
   claim every plot in 0..plots.size {
@@ -136,7 +138,7 @@ pub fn resolve(plots: [Plot], filed: [Plan?], sky: Sky) -> List<Report> {
 
   // A plot grows by what the jobs left in it and beside it, its own watering and the sky.
   claim every plot in 0..plots.size {
-    result[plot].beds == grow_plot(dug_by(plots, filed), plot, filed[plot] else Plan {}, sky)
+    result[plot].beds == grow_plot(dug_by(plots, counted), plot, counted[plot] else Plan {}, sky)
   }
 
   // A pumpkin only grows fast with a neighbor's flowers.
@@ -144,7 +146,7 @@ pub fn resolve(plots: [Plot], filed: [Plan?], sky: Sky) -> List<Report> {
     grows_slowly(result[plot].beds) or has_flowers_next_door(result, plot)
   }
 
-  standing = filed.map(plan => plan else Plan {})
+  standing = counted.map(plan => plan else Plan {})
   spadework = List.filled_by(plots.size, plot => standing[plot].dig(plots[plot]))
   dug = spadework.map(work => work.plot)
 
@@ -154,7 +156,7 @@ pub fn resolve(plots: [Plot], filed: [Plan?], sky: Sky) -> List<Report> {
   var reports = List<Report>()
   for plot, work in spadework {
     invariant every done in 0..plot {
-      reports[done].plan == filed[done] and reports[done].coins >= purses[done]
+      reports[done].plan == counted[done] and reports[done].coins >= purses[done]
     }
 
     invariant every done in 0..plot { reports[done].has_jobs_done(standing[done], plots[done]) }
@@ -172,7 +174,7 @@ pub fn resolve(plots: [Plot], filed: [Plan?], sky: Sky) -> List<Report> {
       == purses[..plot].sum() + reports.sum(report => report.sales())
 
     reports.push(Report {
-      plan: filed[plot],
+      plan: counted[plot],
       pickings: work.pickings,
       paid: due[plot],
       beds: grow_plot(dug, plot, standing[plot], sky),
@@ -180,17 +182,21 @@ pub fn resolve(plots: [Plot], filed: [Plan?], sky: Sky) -> List<Report> {
     })
   }
 
-  prove dug == dug_by(plots, filed)
+  prove dug == dug_by(plots, counted)
   prove every plot in 0..plots.size {
     if is_beside_flowers(dug, plot) { has_flowers_next_door(reports, plot) }
   }
 
-  prove every payment: Payment { is_due(payment, reports) == deals.is_owed(payment, dug) }
+  prove every payment: Payment {
+    reports_say_due(payment, reports) == deals.rules_say_due(payment, dug)
+  }
+
   prove every plot in 0..plots.size {
-    reports[plot].paid == standing[plot].payments.filter(payment => is_due(payment, reports))
+    reports[plot].paid
+      == standing[plot].payments.filter(payment => reports_say_due(payment, reports))
   } by {
     prove reports[plot].paid == due[plot]
-    prove due[plot] == standing[plot].payments.filter(payment => deals.is_owed(payment, dug))
+    prove due[plot] == standing[plot].payments.filter(payment => deals.rules_say_due(payment, dug))
   }
 
   reports
@@ -199,10 +205,10 @@ pub fn resolve(plots: [Plot], filed: [Plan?], sky: Sky) -> List<Report> {
 // Whether these reports are what `resolve` makes of the plans that they name.
 pub spec fn is_outcome(reports: [Report], plots: [Plot], sky: Sky) -> Bool {
   opaque
-  filed = reports.map(report => report.plan)
-  can_all_be_carried_out(plots, filed)
-    and resolve(plots, filed, sky) returns _
-    and resolve(plots, filed, sky) == reports
+  counted = reports.map(report => report.plan)
+  can_all_be_carried_out(plots, counted)
+    and resolve(plots, counted, sky) returns _
+    and resolve(plots, counted, sky) == reports
 }
 
 // Whether a bed fared as it did in a try, apart from any weeds that blew into it.
@@ -245,18 +251,21 @@ pub proof fn is_foretold(tried: [Report], reports: [Report], plots: [Plot], sky:
   claim foretells(tried, reports)
 
   calm = Sky { weather: sky.weather }
-  filed = reports.map(report => report.plan)
+  counted = reports.map(report => report.plan)
   alone = tried.map(report => report.plan)
-  prove can_all_be_carried_out(plots, filed) and resolve(plots, filed, sky) == reports
+  prove can_all_be_carried_out(plots, counted) and resolve(plots, counted, sky) == reports
   prove can_all_be_carried_out(plots, alone) and resolve(plots, alone, calm) == tried
-  prove dug_by(plots, filed) == dug_by(plots, alone)
+  prove dug_by(plots, counted) == dug_by(plots, alone)
   prove every plot in 0..plots.size {
     every at in 0..9 { fared_as_tried(reports[plot].beds[at], tried[plot].beds[at]) }
   } by {
-    wind_only_adds_weeds(dug_by(plots, filed), plot, filed[plot] else Plan {}, sky)
+    wind_only_adds_weeds(dug_by(plots, counted), plot, counted[plot] else Plan {}, sky)
   }
 
-  prove every payment: Payment { is_due(payment, reports) == is_due(payment, tried) }
+  prove every payment: Payment {
+    reports_say_due(payment, reports) == reports_say_due(payment, tried)
+  }
+
   prove every plot in 0..plots.size { reports[plot].paid == tried[plot].paid }
   prove every plot in 0..plots.size { reports[plot].pickings == tried[plot].pickings }
   prove every plot in 0..plots.size { reports[plot].coins == tried[plot].coins }
