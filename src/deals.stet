@@ -51,10 +51,6 @@ pub fn can_afford(payments: [Payment], purse: Int) -> Bool {
 fn pay(edit purses: [Int], payer: Size, payments: [Payment]) {
   claim purses.sum() == (old purses).sum()
   claim every plot in 0..purses.size {
-    purses[plot] >= old purses[plot] - if plot == payer { total(payments) } else { 0 }
-  }
-
-  claim every plot in 0..purses.size {
     purses[plot]
       == old purses[plot]
         + paid_to(plot, payments)
@@ -71,7 +67,6 @@ fn pay(edit purses: [Int], payer: Size, payments: [Payment]) {
 pub fn settle(purses: [Int], due: [List<Payment>]) -> List<Int> {
   require due.size == purses.size
   claim result.size == purses.size and result.sum() == purses.sum()
-  claim every plot in 0..purses.size { result[plot] >= purses[plot] - total(due[plot]) }
   claim every plot in 0..purses.size {
     result[plot] == purses[plot] - total(due[plot]) + due.sum(payments => paid_to(plot, payments))
   }

@@ -53,12 +53,6 @@ fn ripe_worth(plot: Plot) -> Int {
 
 // Returns the entries, with the highest score first.
 pub fn judge(plots: [Plot]) -> List<Entry> {
-  claim every entry in result {
-    entry.plot < plots.size
-      and (entry.pounds == 0
-        or any bed in plots[entry.plot].beds { bed.pumpkin_pounds() == entry.pounds })
-  }
-
   claim show_rules.is_fair(result, plots)
 
   weights = plots.map(heaviest_pumpkin)

@@ -2,6 +2,8 @@
 part of season
 
 // Two plans that are both in time leave the same season, whichever of them comes first.
+// `only_the_latest_plans_matter` covers any number of plans, but only the week's reports. This adds
+// the rest of the season: whether the week closed and when, the next deadline, and the open plans.
 pub fn order_makes_no_difference(
   season: Season,
   first: (Seat, Plan),
