@@ -31,7 +31,7 @@ None.
 16. `wait` only reports on the season that I began waiting for.
 
 ## Other rules
-RULES.txt has the rules of play.
+RULES.txt has the rules of play, and README.md has the limits.
 - Plots run from west to east in the order of joining. Nobody joins after the start, and any
   gardener may start the season once there are two.
 - A name is one word of letters, digits, - and _. A combining mark may follow a letter or another
@@ -41,26 +41,23 @@ RULES.txt has the rules of play.
 - A remark is one line, with no control characters.
 - A week stays open for 24 hours, or for `--round`, which is from a second to a year.
 - The season doesn't wait if nobody looks. A week opens at the moment that the one before it closed,
-  so one visit may close several.
-- A plan is late from the very moment of the deadline, by the clock as it's read once the command has
-  the lock. A clock that's set back doesn't reopen a week that has resolved, and if it shows a time
-  before the week opened, the last plan closes the week as of its opening.
-- Sending the very plan that counted in a closed week succeeds, and says so, so it's safe to repeat
-  a `plan` that was cut off. A `say` that's repeated may be heard twice.
+  so one command may close several.
+- A clock that's set back doesn't reopen a week that has resolved. If it shows a time before the
+  week opened, the last plan closes the week as of its opening.
+- Sending the very plan that counted in a closed week succeeds, and says so, even if it's what was
+  left of a plan ahead. So it's safe to repeat a `plan` that was cut off. A `say` that's repeated
+  may be heard twice.
 - A gardener who files nothing, and has no plan ahead, does nothing that week. Their crops and weeds
   still grow.
-- Where a plan ahead counted, what was left of it is the plan that counted. A late `plan` or `ahead`
-  is told so, and a `plan` of just that succeeds as a repeat.
 - An `ahead` whose first week has closed is late whatever its words are, even if they're mistyped,
-  too many or the very ones that counted. None of its weeks changes.
+  too many or the very ones that counted.
 - `ahead` with weeks and no words is a mistyped command, so that a slip can't remove a plan.
 - A plan ahead can only pay a gardener who has already joined.
 - `ahead` lists the open week's plan ahead even once I've filed, though it won't count. The overview
   shows it until I file, whole, since nothing is skipped before the deadline.
-- A try takes it that the others do nothing, even if they've filed or planned ahead. So it has none
-  of their payments, and a payment's terms are judged by what's in the payee's bed now.
-- After week 12, a `try` that's mistyped still exits 2, as a late `plan` does. One that's only
-  unworkable is told that the season is over.
+- A try has none of the others' payments, even if they've filed or planned ahead, and a payment's
+  terms are judged by what's in the payee's bed now.
+- After week 12, a `try` is told that the season is over, unless it's mistyped.
 - Gardeners who tie share a place, and each gets the whole prize for best in show. If no pumpkin
   weighs anything, nobody gets it.
 - Looking takes no joining, but it does take a folder that can be listed and isn't sticky.
@@ -70,17 +67,13 @@ RULES.txt has the rules of play.
 - A command only needs the lock to change the season or to resolve an overdue week. It gives up if
   another holds the lock for 15 seconds, but `wait` keeps trying. It's safe to delete `.lock` then. Of
   two commands that overlap, one may have to be run again.
-- A player who can only read `.lock` takes turns with the rest, and leaves it as it is. Two of them
-  on different machines may overlap. One who can't read it may look, but to change the season or
-  resolve a week they're told to delete it.
-- If `wait` can't watch the folder, as when inotify is used up, it looks once a second. It still
-  exits with 4 if the season is damaged or removed, or if it finds a different one in its place.
-- A running `wait` that can't read the season tries once more after half a second, in case it's being
-  copied or moved. It can take 30 seconds to notice that a link or a folder above leads elsewhere.
-- A season that's put in place by hand just as a command saves may be overwritten.
+- A player who can only read `.lock` takes turns with the rest, and leaves it as it is. One who
+  can't read it may look, but to change the season or resolve a week they're told to delete it.
+- If `wait` can't watch the folder, as when inotify is used up, it looks once a second.
+- A running `wait` that can't read the season tries once more after half a second, in case it's
+  being copied or moved. It exits with 4 if the season is then damaged or missing.
 - A folder holds one season. A sticky one, such as /tmp itself, is refused, since players couldn't
   replace each other's saves there.
-- A season that's damaged, or was written under other rules, is refused and left as it is. One from
-  before plans ahead carries on. Older copies refuse it once this one has saved it, whether or not
-  anyone has planned ahead.
+- A season that's damaged, or was written under rules that this version doesn't know, is refused and
+  left as it is.
 - Deadlines are shown in local time, or in UTC if the time zone is unknown.

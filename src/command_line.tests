@@ -1,4 +1,4 @@
-// The options, and the samples in `fence rules`.
+// The options, and the samples in `fence rules` and README.md.
 import server/scenarios { read_file_bytes, run_command }
 import ./ahead
 import ./harness { fence, lobby, with_game }
@@ -44,5 +44,17 @@ test "the rules' sample try works" with scenarios {
       "  ended the week with 7 coins",
       "Nothing was filed.",
     ]
+  })
+}
+
+const readme: Str = embed "../README.md"
+
+test "the commands in README.md run as shown, and draw its map" with scenarios {
+  samples = readme.lines().filter(line => line.starts_with("    fence"))
+  map_rows = readme.lines().filter(line => line.contains("╫"))
+  with_game([], () => {
+    told = samples.map(sample => fence(sample.trim_prefix("    fence"))).join("")
+    expect not samples.is_empty() and not map_rows.is_empty()
+    expect map_rows.all(row => told.contains(row.trim_prefix("    ")))
   })
 }
